@@ -1,0 +1,61 @@
+// Reads indented lines of the form `label: value` into a tree. What they mean is left to the
+// caller.
+import unicode
+import ./problems { Problem }
+
+pub data Node { line: Int, label: Text, value: Text, children: List<Node> }
+
+type Line { number: Int, indent: Int, content: Str }
+
+// Fails with the first line whose indentation is unclear, since that changes what later lines mean.
+pub fn parse(text: Str) -> List<Node> {
+  lines = content_lines(text)
+  var at = 0
+  read_block(lines, edit at, indent: 0, parent_indent: -1)
+}
+
+// Leaves out blank lines and comments.
+fn content_lines(text: Str) -> List<Line> {
+  var lines = List<Line>()
+  for index, line in text.trim_prefix("\u{feff}").lines() {
+    number = index + 1
+    content = unicode.trim(line)
+    if content.is_empty() or content.starts_with("#") { continue }
+
+    indent = line.skip(0, " ")
+    if not line[indent..].starts_with(content) {
+      fail Problem { line: number, message: "indent with plain spaces, and not with tabs" }
+    }
+
+    lines.push(Line { number, indent, content })
+  }
+
+  lines
+}
+
+// Reads sibling lines and all that's under them, until a line that's no deeper than their parent.
+fn read_block(lines: [Line], edit at: Int, indent: Int, parent_indent: Int) -> List<Node> {
+  var nodes = List<Node>()
+  while lines.get(at) is some(line) and line.indent > parent_indent {
+    if line.indent != indent {
+      fail Problem { line: line.number, message: "the indentation doesn't match any line above" }
+    }
+
+    at += 1
+    var children = List<Node>()
+    if lines.get(at) is some(next) and next.indent > indent {
+      children = read_block(lines, edit at, next.indent, indent)
+    }
+
+    nodes.push(line.to_node(children))
+  }
+
+  nodes
+}
+
+// A comment can only follow the colon, since names such as "rib #109" are common in the trade.
+fn Line.to_node(self, take children: List<Node>) -> Node {
+  (label, rest) = @content.cut(':')
+  (value, _) = (rest else "").cut('#')
+  Node { line: @number, label: unicode.trim(label), value: unicode.trim(value), children }
+}

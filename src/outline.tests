@@ -1,0 +1,20 @@
+fn shape(nodes: [Node]) -> Text {
+  nodes.map(node => "{node.label}({shape(node.children)})").join(" ")
+}
+
+test "deeper lines go under the line above, whatever the size of the indent" {
+  expect shape(parse("a\n  b\n      c\n      d\n  e\n   f\ng")) == "a(b(c() d()) e(f())) g()"
+  expect parse("").is_empty()
+}
+
+test "comments, blank lines, CR LF and a byte-order mark are skipped" {
+  expect parse("\u{feff}# heading\r\n\t\r\n\t# note\r\nrib #109 : 5 kg  # see: below\r\n")
+    == [Node { line: 4, label: "rib #109", value: "5 kg", children: [] }]
+}
+
+test "indentation that could mean two things is refused" {
+  expect parse("a\n    b\n  c") fails Problem { line: 3, .. }
+  expect parse("  a\nb") fails Problem { line: 1, .. }
+  expect parse("a\n\tb") fails Problem { line: 2, .. }
+  expect parse("a\n  \u{a0}b") fails Problem { line: 2, .. }
+}
