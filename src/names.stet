@@ -1,0 +1,23 @@
+// The names of products, pieces and methods. People type them in two files, so their case and
+// spacing don't count.
+import unicode
+
+pub type Name { pub readonly text: Text, pub readonly key: Text }
+
+pub fn Name.new(typed: Str) -> Name {
+  text = unicode.words(typed).join(" ")
+  Name { text, key: unicode.name_key(text) }
+}
+
+// Returns the rest of the name if its first word is `keyword`, which has to be in lower case.
+pub fn Name.after(self, keyword: Str) -> Name? {
+  (first, rest) = @text.cut(' ')
+  if first.lower_ascii() == keyword { Name(rest else "") } else { none }
+}
+
+pub fn Name.is_empty(self) -> Bool { @text.is_empty() }
+
+expect Name(" Flat \t Iron ").text == "Flat Iron"
+expect Name("ENTRECÔTE  steak").key == Name("entreco\u{302}te\u{a0}steak").key
+expect Name("Trim 80CL").after("trim") == Name("80CL")
+expect Name("trimmed loin").after("trim") is none
