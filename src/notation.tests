@@ -82,3 +82,19 @@ test "labor is charged by the piece, by weight or both, and has to be stated" {
   expect parse_labor(each("", "4", "labor", "labor -1", "labor 1 + 2", "labor 1 +", "labor 1/h"))
     is none
 }
+
+const example: [u8] = embed "../examples/hindquarter.cuts"
+
+// A cut that was dropped without a word would be missing from the day's instructions.
+test "a damaged specification is either refused or read whole" (position: u16, new_byte: u8?) {
+  var input = copy example
+  index = Int(position) % input.size
+  if new_byte is some(byte) { input[index] = byte } else { input.truncate(index) }
+  text = input.utf8_lossy()
+  cuts = parse(text) catch e {
+    expect not e.list.is_empty()
+    return
+  }
+
+  expect cuts.size == outline.parse(text).size
+}
