@@ -1,0 +1,138 @@
+// Plans a large cut: weighs out and prices every method in its tree, from the bottom up.
+import ./amounts { Kilograms, Percent, Weight }
+import ./plan { Costing, Decision, Fate, Portion }
+import ./prices { Prices }
+import ./tree { LargeCut, Method, Output, Piece, Product, Share }
+
+pub type Outcome = planned(Decision) | unpriced(List<Product>)
+
+// A method with an unpriced product could be the best one. So if there's any, nothing is chosen.
+pub fn plan_cut(cut: LargeCut, prices: Prices) -> Outcome {
+  claim match result {
+    :planned(decision) => decision.weight == cut.weight and follows(decision, cut.piece, prices)
+    :unpriced(missing) => missing.size > 0 and every product: Product {
+      missing.has(product) == lacks_price(cut.piece, product, prices)
+    }
+  }
+
+  claim every product: Product {
+    if lacks_price(cut.piece, product, prices) { result is :unpriced(_) }
+  }
+
+  missing = find_unpriced(cut.piece, prices)
+  if not missing.is_empty() { return :unpriced(missing) }
+
+  :planned(decide(cut.piece, cut.weight, prices))
+}
+
+// Says that `product` comes of some method, at any depth, and isn't in the price list.
+spec fn lacks_price(piece: Piece, product: Product, prices: Prices) -> Bool {
+  any method in piece.methods {
+    any share in method.shares { share_lacks_price(share, product, prices) }
+  }
+}
+
+spec fn share_lacks_price(share: Share, product: Product, prices: Prices) -> Bool {
+  match share.output {
+    :product(made) => made == product and not prices.has(product.name.key)
+    :waste(_) => false
+    :piece(inner) => lacks_price(inner, product, prices)
+  }
+}
+
+// Says that `decision` has an option for each method, at every depth, with the method's own labor,
+// shares and products, and that each product is sold at its listed price.
+spec fn follows(decision: Decision, piece: Piece, prices: Prices) -> Bool {
+  decision.name == piece.name
+    and decision.options.size == piece.methods.size
+    and every i in 0..piece.methods.size {
+      costs(decision.options[i], piece.methods[i], decision.weight, prices)
+    }
+}
+
+spec fn costs(option: Costing, method: Method, weight: Weight, prices: Prices) -> Bool {
+  option.method == method.name
+    and option.labor.exact()
+      == 1000 * method.labor.per_piece.units + weight.units * method.labor.per_kilogram.units
+    and option.portions.size == method.shares.size
+    and every i in 0..method.shares.size {
+      is_within_a_gram(option.portions[i].weight, method.shares[i].percent, weight)
+        and disposes_of(option.portions[i], method.shares[i].output, prices)
+    }
+}
+
+spec fn disposes_of(portion: Portion, output: Output, prices: Prices) -> Bool {
+  match output {
+    :product(product) =>
+      portion.fate is :sell(name, price) and name == product.name and prices.get(name.key) == price
+    :waste(name) => portion.fate == :discard(name)
+    :piece(piece) => portion.fate is :divide(decision)
+      and decision.weight == portion.weight
+      and follows(decision, piece, prices)
+  }
+}
+
+// A Percent's units are millionths of the whole.
+spec fn is_within_a_gram(part: Weight, percent: Percent, whole: Weight) -> Bool {
+  -1_000_000 < 1_000_000 * part.units - whole.units * percent.units < 1_000_000
+}
+
+fn find_unpriced(piece: Piece, prices: Prices) -> List<Product> {
+  claim every product: Product { result.has(product) == lacks_price(piece, product, prices) }
+
+  piece.methods.flat_map(method => method.shares.flat_map(share => unpriced_in(share, prices)))
+}
+
+fn unpriced_in(share: Share, prices: Prices) -> List<Product> {
+  claim every product: Product {
+    result.has(product) == share_lacks_price(share, product, prices)
+  }
+
+  match share.output {
+    :product(product) => if prices.has(product.name.key) { [] } else { [product] }
+    :waste(_) => []
+    :piece(inner) => find_unpriced(inner, prices)
+  }
+}
+
+fn decide(piece: Piece, weight: Weight, prices: Prices) -> Decision {
+  claim result.weight == weight and follows(result, piece, prices)
+
+  options = piece.methods.map(method => cost(method, weight, prices))
+  Decision(piece.name, weight, options)
+}
+
+fn cost(method: Method, weight: Weight, prices: Prices) -> Costing {
+  claim costs(result, method, weight, prices)
+  claim result.portions.sum(portion => portion.weight) == weight
+
+  weights = weigh_shares(method, weight)
+  var portions = List<Portion>()
+  for at, share in method.shares {
+    fate: Fate = match share.output {
+      :product(product) => {
+        price = prices.get(product.name.key) else panic("plan_cut checks that it has a price")
+        :sell(product.name, price)
+      }
+      :waste(name) => :discard(name)
+      :piece(inner) => :divide(decide(inner, weights[at], prices))
+    }
+
+    portions.push(Portion { weight: weights[at], fate })
+  }
+
+  Costing(method.name, portions, method.labor.cost(weight))
+}
+
+// Splits `weight` into whole grams. Rounding each share by itself could lose or gain some.
+fn weigh_shares(method: Method, weight: Weight) -> List<Weight> {
+  claim result.size == method.shares.size and result.sum() == weight
+  claim every i in 0..result.size {
+    is_within_a_gram(result[i], method.shares[i].percent, weight)
+  }
+
+  whole: Kilograms = weight
+  parts = whole.split_by_weights(method.shares.map(share => share.percent.units))
+    else panic("a method's shares total 100%")
+  parts.map(part => Weight.of(part) else panic("no share is negative"))
+}
