@@ -3,12 +3,16 @@ import cli
 import io
 import system
 import ./notation
+import ./planner
+import ./prices { Prices }
 import ./problems { Problem }
+import ./report { CutResult }
 import ./tree { LargeCut }
 
-// Checks a cutting specification.
+// Picks the most valuable way to cut a carcass.
 type Command =
-  | check(spec: cli.File)  // check the notation, and that the yields add up
+  | plan(spec: cli.File, prices: cli.File)  // print the best plan at these prices
+  | check(spec: cli.File)                   // check the notation, and that the yields add up
 
 Command is cli.Cli
 
@@ -16,6 +20,7 @@ table Exit   | code: u8 {
   done       | 0
   bad_input  | 1
   unreadable | 2  // A wrong command line has this code too.
+  unpriced   | 3
 }
 
 // The run can't go on, and the reason has been printed.
@@ -42,8 +47,27 @@ fn read_cuts(file: cli.File) -> List<LargeCut> {
   }
 }
 
+fn read_prices(file: cli.File) -> Prices {
+  text = read_text(file)
+  prices.parse(text) catch problems {
+    print_problems(file, problems.list)
+    fail Stopped { exit: :bad_input }
+  }
+}
+
+fn print_plan(spec_file: cli.File, prices_file: cli.File) -> Exit {
+  cuts = read_cuts(spec_file)
+  price_list = read_prices(prices_file)
+  results = cuts.map(cut => CutResult { cut, outcome: planner.plan_cut(cut, price_list) })
+  missing = report.missing_prices(results)
+  print_problems(spec_file, missing)
+  Console.print(report.render(results).trim_end())
+  if missing.is_empty() { :done } else { :unpriced }
+}
+
 fn run(command: Command) -> Exit {
   match command {
+    :plan(spec_file, prices_file) => print_plan(spec_file, prices_file)
     :check(spec_file) => {
       _ = read_cuts(spec_file)
       Console.print("Every method's yields add up.")

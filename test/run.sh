@@ -22,6 +22,13 @@ examples=$(dirname "$0")/../examples
 
 expect_exit 0 "$PROGRAM" check "$examples/hindquarter.cuts"
 
+expect_exit 0 "$PROGRAM" plan "$examples/hindquarter.cuts" "$examples/prices.csv"
+diff "$examples/plan.txt" out
+
+grep -v knuckle "$examples/prices.csv" > partial.csv
+expect_exit 3 "$PROGRAM" plan "$examples/hindquarter.cuts" partial.csv
+expect_text err 'hindquarter.cuts:31: no price for "knuckle"'
+
 sed 's/knuckle: 16%/knuckle: 15%/' "$examples/hindquarter.cuts" > short.cuts
 expect_exit 1 "$PROGRAM" check short.cuts
 expect_text err 'short.cuts:28: the shares of method "seamed" total 99%, which is 1% short'
