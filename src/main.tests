@@ -80,6 +80,13 @@ test "a missing price is reported once, and holds up only the cuts that need it"
 
         neck                  3.000                 NOT PLANNED: a price is missing
 
+        PRODUCTS              1.000          10.00
+          roast               1.000   10.00  10.00
+
+        WASTE                 0.000
+        LABOR                                -1.00
+        TOTAL                 1.000           9.00  INCOMPLETE: only the planned cuts
+
         """,
     }
   })
@@ -105,5 +112,14 @@ test "no plan is printed from a file with a mistake in it" with scenarios {
     write_file("spec", "rib: 1 kg")
     expect run_command("plan spec prices")
       == CommandResult { exit_code: 1, stderr: "spec:1: \"rib\" has no method under it\n" }
+  })
+}
+
+test "with no cut planned, there's no total to mistake for zero" with scenarios {
+  with_tool(() => {
+    write_file("prices", "product,price")
+    result = run_command("plan spec prices")
+    expect result.exit_code == 3 and result.stderr.lines().size == 12
+    expect not result.stdout.contains("TOTAL")
   })
 }

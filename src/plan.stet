@@ -37,6 +37,7 @@ pub type Costing {
   claim @value.exact() == @portions.sum(portion => worth(portion)) - @labor.exact()
 
 pub data Portion { weight: Weight, fate: Fate }
+  where if fate is :divide(decision) { decision.weight == weight }
 
 pub type Fate = sell(Name, Rate) | discard(Name) | divide(Decision)
 

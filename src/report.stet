@@ -5,6 +5,7 @@ import ./names { Name }
 import ./plan { Decision, Portion }
 import ./planner { Outcome }
 import ./problems { Problem }
+import ./totals { Pool, Totals }
 import ./tree { LargeCut }
 
 pub data CutResult { cut: LargeCut, outcome: Outcome }
@@ -59,6 +60,7 @@ pub fn render(results: [CutResult]) -> Text {
     }
   }
 
+  add_summary(edit rows, results)
   unicode.format_table(rows.map(row => row.cells()), [:left, :right, :right, :right, :left])
 }
 
@@ -75,10 +77,7 @@ fn add_decision(edit rows: List<Row>, decision: Decision, depth: Int) {
   })
 
   for portion in method.portions { add_portion(edit rows, portion, depth + 2) }
-  rows.push(Row {
-    label: indented("labor", depth + 2),
-    value: Money.zero().minus(method.labor).text(),
-  })
+  rows.push(Row { label: indented("labor", depth + 2), value: cost_text(method.labor) })
 }
 
 fn add_portion(edit rows: List<Row>, portion: Portion, depth: Int) {
@@ -100,6 +99,58 @@ fn margin_note(decision: Decision) -> Text {
   lead = if Money.flat(0.01).exceeds(margin.lead) { "less than 0.01" } else { margin.lead.text() }
   "{lead} over {margin.runner_up.text}"
 }
+
+fn add_summary(edit rows: List<Row>, results: [CutResult]) {
+  var totals = Totals(), planned_count = 0
+  for result in results {
+    :planned(decision) = result.outcome else continue
+    totals.add(decision)
+    planned_count += 1
+  }
+
+  if planned_count == 0 { return }
+
+  pools = totals.pools.values().sorted_by(pool => pool.name.key)
+  add_pools(edit rows, "PRODUCTS", pools.filter(pool => not pool.is_trim()))
+  add_pools(edit rows, "TRIM POOLS", pools.filter(pool => pool.is_trim()))
+  rows.push(Row {})
+  rows.push(Row { label: "WASTE", weight: kilograms_text(totals.waste_grams) })
+  rows.push(Row { label: "LABOR", value: cost_text(totals.labor) })
+  rows.push(Row {
+    label: "TOTAL",
+    weight: kilograms_text(pools.sum(pool => pool.grams) + totals.waste_grams),
+    value: value_of(pools).minus(totals.labor).text(),
+    note: if planned_count < results.size { "INCOMPLETE: only the planned cuts" } else { "" },
+  })
+}
+
+fn add_pools(edit rows: List<Row>, heading: Str, pools: [Pool]) {
+  if pools.is_empty() { return }
+
+  rows.push(Row {})
+  rows.push(Row {
+    label: heading,
+    weight: kilograms_text(pools.sum(pool => pool.grams)),
+    value: value_of(pools).text(),
+  })
+
+  for pool in pools {
+    rows.push(Row {
+      label: indented(pool.name.text, 1),
+      weight: kilograms_text(pool.grams),
+      price: rate_text(pool.price),
+      value: pool.value.text(),
+    })
+  }
+}
+
+fn value_of(pools: [Pool]) -> Money {
+  var value = Money.zero()
+  for pool in pools { value = value.plus(pool.value) }
+  value
+}
+
+fn cost_text(cost: Money) -> Text { Money.zero().minus(cost).text() }
 
 fn weighed_row(name: Name, weight: Weight, depth: Int) -> Row {
   Row { label: indented(name.text, depth), weight: kilograms_text(weight.units) }
