@@ -1,0 +1,42 @@
+#!/bin/sh
+# Runs the built program, $PROGRAM, on specifications far larger and deeper than a plant's.
+set -eu
+
+expect_total() {
+  "$PROGRAM" check "$1" > /dev/null
+  "$PROGRAM" plan "$1" prices.csv > out
+  total=$(tail -n 1 out | tr -s ' ')
+  [ "$total" = "$2" ] || { echo "$1: expected '$2', but got '$total'"; exit 1; }
+}
+
+awk 'BEGIN {
+  print "product,price\ntrim A,2"
+  for (i = 0; i < 50000; i++) print "product " i ",10"
+}' > prices.csv
+
+# Each of 50,000 cuts is worth 8 x 10 + 2 x 2 - 4 by its better method.
+awk 'BEGIN {
+  for (i = 0; i < 50000; i++) {
+    print "cut " i ": 10 kg\n method mince: labor 1\n  trim A: 100%"
+    print " method bone: labor 4\n  product " i ": 80%\n  trim A: 20%"
+  }
+}' > many.cuts
+expect_total many.cuts 'TOTAL 500,000.000 4,000,000.00'
+
+# One cut has 50,000 methods, and the last takes the least labor.
+awk 'BEGIN {
+  print "cut: 10 kg"
+  for (i = 49999; i >= 0; i--) print " method m" i ": labor " i "\n  product " i ": 100%"
+}' > wide.cuts
+expect_total wide.cuts 'TOTAL 10.000 100.00'
+
+# Mincing is an alternative at each of 1,000 levels, but the product at the bottom is worth more.
+awk 'BEGIN {
+  print "cut: 10 kg"
+  for (i = 0; i < 1000; i++) {
+    print pad " method mince: labor 0\n" pad "  trim A: 100%"
+    print pad " method pare: labor 0.01\n" pad "  product " i ": 100%"
+    pad = pad "  "
+  }
+}' > deep.cuts
+expect_total deep.cuts 'TOTAL 10.000 90.00'
