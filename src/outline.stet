@@ -20,7 +20,7 @@ fn content_lines(text: Str) -> List<Line> {
   for index, line in text.trim_prefix("\u{feff}").lines() {
     number = index + 1
     content = unicode.trim(line)
-    if content.is_empty() or content.starts_with("#") { continue }
+    if content.is_empty() or is_comment(content) { continue }
 
     indent = line.skip(0, " ")
     if not line[indent..].starts_with(content) {
@@ -31,6 +31,11 @@ fn content_lines(text: Str) -> List<Line> {
   }
 
   lines
+}
+
+// "#109 rib" is a name. If its line were skipped, its methods would pass to the cut above it.
+fn is_comment(content: Str) -> Bool {
+  content.starts_with("#") and not (content.get(1) is some(next) and next.is_digit())
 }
 
 // Reads sibling lines and all that's under them, until a line that's no deeper than their parent.

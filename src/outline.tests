@@ -18,3 +18,7 @@ test "indentation that could mean two things is refused" {
   expect parse("a\n\tb") fails Problem { line: 2, .. }
   expect parse("a\n  \u{a0}b") fails Problem { line: 2, .. }
 }
+
+test "a name may start with an item number" {
+  expect shape(parse("a\n  b\n#\n#note\n#109 rib: 5 kg\n  c")) == "a(b()) #109 rib(c())"
+}
