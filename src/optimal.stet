@@ -4,7 +4,7 @@ import ./plan { Decision, Portion, worth }
 // Any way at all to cut a piece: one of its methods, by position, and a way for each portion of
 // that method. A position that's out of range, or a way that's missing, stands for the first
 // method.
-spec data Way { method: Int, below: List<Way> }
+pub spec data Way { method: Int, below: List<Way> }
 
 // What a way brings in, worked out from the products and the labor alone.
 spec fn earnings(decision: Decision, way: Way) -> Int {
@@ -23,7 +23,7 @@ spec fn proceeds(portions: [Portion], ways: [Way], count: Int) -> Int {
   proceeds(portions, ways, count - 1) + own
 }
 
-proof fn no_way_earns_more(decision: Decision, way: Way) {
+pub proof fn no_way_earns_more(decision: Decision, way: Way) {
   claim earnings(decision, way) <= decision.value.exact()
 
   at = if 0 <= way.method < decision.options.size { way.method } else { 0 }

@@ -66,11 +66,7 @@ pub fn Costing.new(take method: Name, take portions: List<Portion>, take labor: 
   claim result.labor == old labor
 
   var proceeds = Money.zero()
-  for at, portion in portions {
-    invariant proceeds.exact() == portions[..at].sum(each => worth(each))
-
-    proceeds = proceeds.plus(portion.value())
-  }
+  for portion in portions { proceeds = proceeds.plus(portion.value()) }
 
   value = proceeds.minus(labor)
   Costing { method, portions, labor, value }
