@@ -24,4 +24,5 @@
 - A product can't be in the price list twice, and two methods of one piece can't share a name. Large cuts and shares can.
 - A large cut needs a method and a weight above 0, with up to 3 decimals. Prices and labor have up to 4, and labor can't be negative.
 - A name can't contain a colon. It can contain `#`, and a line that starts with `#` and a digit is a name and not a comment.
-- A mistake in indentation, or in the structure of the CSV, is reported alone. Other mistakes in a file are reported together. The prices aren't read until the specification is right.
+- Lines end with LF or CR LF. A lone CR in the middle of a line of the specification is a mistake, even in a comment, and so is a vertical tab, a form feed or a Unicode line break.
+- A mistake in indentation, in a line's ending or in the structure of the CSV, is reported alone. Other mistakes in a file are reported together. The prices aren't read until the specification is right.

@@ -31,6 +31,18 @@ test "check lists every problem, with its file and line" with scenarios {
   })
 }
 
+test "a comment can't swallow the cuts after a lone carriage return" with scenarios {
+  with_tool(() => {
+    write_file(
+      "spec",
+      "a: 1 kg\n method m: labor 0\n  x: 100% # note\rb: 2 kg\r method m: labor 0\r  x: 100%\r",
+    )
+    write_file("prices", "product,price\nx,1")
+    expect run_command(each("check spec", "plan spec prices"))
+      == CommandResult { exit_code: 1, stderr: "spec:3: end each line with LF or CR LF\n" }
+  })
+}
+
 test "a file that can't be read, or a wrong command line, exits with 2" with scenarios {
   with_tool(() => {
     expect run_command("check x")

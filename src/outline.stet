@@ -7,7 +7,8 @@ pub data Node { line: Int, label: Text, value: Text, children: List<Node> }
 
 type Line { number: Int, indent: Int, content: Str }
 
-// Fails with the first line whose indentation is unclear, since that changes what later lines mean.
+// Fails with the first line whose indentation or ending is unclear, since that changes what later
+// lines mean.
 pub fn parse(text: Str) -> List<Node> {
   lines = content_lines(text)
   var at = 0
@@ -20,6 +21,10 @@ fn content_lines(text: Str) -> List<Line> {
   for index, line in text.trim_prefix("\u{feff}").lines() {
     number = index + 1
     content = unicode.trim(line)
+    if content.chars.any(is_line_break) {
+      fail Problem { line: number, message: "end each line with LF or CR LF" }
+    }
+
     if content.is_empty() or is_comment(content) { continue }
 
     indent = line.skip(0, " ")
@@ -31,6 +36,11 @@ fn content_lines(text: Str) -> List<Line> {
   }
 
   lines
+}
+
+// An editor may show what follows one of these as a line of its own, which a comment would swallow.
+fn is_line_break(char: Char) -> Bool {
+  char is '\r' | '\u{b}' | '\u{c}' | '\u{85}' | '\u{2028}' | '\u{2029}'
 }
 
 // "#109 rib" is a name. If its line were skipped, its methods would pass to the cut above it.

@@ -22,3 +22,10 @@ test "indentation that could mean two things is refused" {
 test "a name may start with an item number" {
   expect shape(parse("a\n  b\n#\n#note\n#109 rib: 5 kg\n  c")) == "a(b()) #109 rib(c())"
 }
+
+test "a line break that isn't LF or CR LF is refused, unless there's nothing for it to hide" {
+  ending = each("\r", "\u{b}", "\u{c}", "\u{85}", "\u{2028}", "\u{2029}")
+  before = each("b", "b: 1", "b: 1 # note", "# note")
+  expect parse("a\n{before}{ending}c: 2\n") fails Problem { line: 2, .. }
+  expect shape(parse("a{ending}\n{ending}\nb{ending}")) == "a() b()"
+}

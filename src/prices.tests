@@ -38,3 +38,7 @@ test "a file that isn't a price list is refused" {
     == [`1: expected a header with one column named "price"`]
   expect complaints("product,price\n\"rib,3") == ["2: a quote isn't closed"]
 }
+
+test "a note can't swallow the prices after a lone carriage return" {
+  expect complaints("product,price,note\nrib,3,new\rloin,4,") == ["2: a CR isn't followed by an LF"]
+}
