@@ -1,3 +1,6 @@
+import random
+import ./samples { Recipe, tidy }
+
 // Each problem with a specification, as its line number and message.
 fn complaints(text: Str) -> List<Text> {
   _ = parse(text) catch e { return e.list.map(each => "{each.line}: {each.message}") }
@@ -83,6 +86,88 @@ test "labor is charged by the piece, by weight or both, and has to be stated" {
     is none
 }
 
+// What was drawn, with an entry for each cut, method and share.
+fn drawn_entries(recipes: [Recipe], depth: Int) -> List<Text> {
+  var entries = List<Text>()
+  for recipe in recipes {
+    entries.push("{depth} method {recipe.name} {recipe.flat_labor} {recipe.labor_per_kg}")
+    for part in recipe.parts {
+      share = "{depth + 1} {tidy(part.name)} {part.millionths}"
+      match part.becomes {
+        :good(_) => entries.push("{share} product")
+        :waste => entries.push("{share} waste")
+        :piece(inner) => entries += ["{share} piece"] + drawn_entries(inner, depth + 2)
+      }
+    }
+  }
+
+  entries
+}
+
+// The same, of what was read.
+fn read_entries(piece: Piece, depth: Int) -> List<Text> {
+  var entries = List<Text>()
+  for method in piece.methods {
+    labor = "{method.labor.per_piece.units} {method.labor.per_kilogram.units}"
+    entries.push("{depth} method {method.name.text} {labor}")
+    for share in method.shares {
+      units = share.percent.units
+      match share.output {
+        :product(product) => entries.push("{depth + 1} {product.name.text} {units} product")
+        :waste(name) => entries.push("{depth + 1} {name.text} {units} waste")
+        :piece(inner) => {
+          entries.push("{depth + 1} {inner.name.text} {units} piece")
+          entries += read_entries(inner, depth + 2)
+        }
+      }
+    }
+  }
+
+  entries
+}
+
+test "every cut, method and share is read as it was written" (seed: u64) {
+  var rng = random.new(seed)
+  drawn = samples.random_cuts(edit rng, each(samples.Numbers.all))
+  cuts = parse(samples.written(edit rng, drawn).text)
+  expect cuts.map(cut => (cut.piece.name.text, cut.weight.units, read_entries(cut.piece, 1)))
+    == drawn.map(cut => (tidy(cut.name), cut.grams, drawn_entries(cut.recipes, 1)))
+}
+
+const line_breaks: List<Text> = ["\r", "\u{b}", "\u{c}", "\u{85}", "\u{2028}", "\u{2029}"]
+
+// How deep each line is, as a person would see it. This doesn't use the outline reader.
+fn visible_depths(text: Str) -> List<Int> {
+  var plain = text.replace("\u{a0}", " ")
+  for line_break in line_breaks { plain = plain.replace(line_break, "\n") }
+
+  var depths = List<Int>(), open_indents = List<Int>()
+  for line in plain.split('\n') {
+    content = line.trim()
+    is_item_number = content.get(1) is some('0'..='9')
+    if content.is_empty() or (content.starts_with("#") and not is_item_number) { continue }
+
+    indent = line.size - line.trim_start().size
+    open_indents.retain(open => open < indent)
+    depths.push(open_indents.size)
+    open_indents.push(indent)
+  }
+
+  depths
+}
+
+fn read_depths(cuts: [LargeCut]) -> List<Int> {
+  var depths = List<Int>()
+  for cut in cuts {
+    depths.push(0)
+    for entry in read_entries(cut.piece, 1) {
+      depths.push(entry.cut(' ').0.to_int() else panic("an entry starts with its depth"))
+    }
+  }
+
+  depths
+}
+
 const example: [u8] = embed "../examples/hindquarter.cuts"
 
 // A cut that was dropped without a word would be missing from the day's instructions.
@@ -96,5 +181,36 @@ test "a damaged specification is either refused or read whole" (position: u16, n
     return
   }
 
-  expect cuts.size == outline.parse(text).size
+  expect read_depths(cuts) == visible_depths(text)
+}
+
+// Makes a slip of the kind that an editor or a paste would, in one line and its ending.
+fn with_slip(edit rng: random.Rng, text: Str) -> Text {
+  var lines: List<Text> = text.lines().map(line => "{line}\n")
+  edit line = lines[rng.below(lines.size)]
+  line = match rng.below(7) {
+    0 => ""
+    1 => line + line
+    2 => " ".repeat(rng.below(9)) + line.trim_start()
+    3 => samples.pick(edit rng, ["#", "# ", "\t"]) + line
+    4 => line.replace(":", samples.pick(edit rng, ["", ";", ":#"]))
+    else => line.replace("\n", samples.pick(edit rng, line_breaks))
+  }
+
+  lines.join("")
+}
+
+test "after a slip, a specification is refused, or has each line at its depth" (seed: u64) {
+  var rng = random.new(seed)
+  drawn = samples.random_cuts(edit rng, :round)
+  intact = samples.written(edit rng, drawn).text
+  for _ in 0..10 {
+    text = with_slip(edit rng, intact)
+    cuts = parse(text) catch e {
+      expect not e.list.is_empty()
+      continue
+    }
+
+    expect read_depths(cuts) == visible_depths(text)
+  }
 }
