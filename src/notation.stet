@@ -6,7 +6,8 @@
 //         trim 80CL: 20%
 //         waste bone: 10%
 //
-// The functions that take `problems` return none only after they've added to it.
+// The functions that take `problems` return none only after they've added to it, so nothing is
+// dropped without a word.
 import ./amounts { Kilograms, Percent, Percentage, Rate, Weight }
 import ./names { Name }
 import ./outline { Node }
@@ -14,13 +15,21 @@ import ./problems { Problem, Problems }
 import ./tree { Labor, LargeCut, Method, Output, Piece, Product, Share }
 
 pub fn parse(text: Str) -> List<LargeCut> {
+  claim if succeeds {
+    outline.parse(text) returns roots and are_cuts_of(result, roots)
+  }
+
+  claim if fails Problems(found) { not found.list.is_empty() }
+
   nodes = outline.parse(text) catch problem { fail Problems { list: [problem] } }
   var problems = List<Problem>(), cuts = List<LargeCut>()
   if nodes.is_empty() {
     problems.push(Problem { line: 1, message: "there are no cuts" })
   }
 
-  for node in nodes {
+  for at, node in nodes {
+    invariant if problems.is_empty() { are_cuts_of(cuts, nodes[..at]) }
+
     if read_large_cut(node, edit problems) is some(cut) { cuts.push(cut) }
   }
 
@@ -31,11 +40,47 @@ pub fn parse(text: Str) -> List<LargeCut> {
   cuts
 }
 
+// These say that a tree has a cut, a method or a share for each line of an outline, in the same
+// place and with the numbers on that line, and has nothing else.
+spec fn are_cuts_of(cuts: [LargeCut], nodes: [Node]) -> Bool {
+  cuts.size == nodes.size and every i in 0..cuts.size { is_cut_of(cuts[i], nodes[i]) }
+}
+
+spec fn is_cut_of(cut: LargeCut, node: Node) -> Bool {
+  parse_weight(node.value) == cut.weight and is_piece_of(cut.piece, node)
+}
+
+spec fn is_piece_of(piece: Piece, node: Node) -> Bool {
+  piece.methods.size == node.children.size
+    and every i in 0..node.children.size { is_method_of(piece.methods[i], node.children[i]) }
+}
+
+spec fn is_method_of(method: Method, node: Node) -> Bool {
+  parse_labor(node.value) == method.labor
+    and method.shares.size == node.children.size
+    and every i in 0..node.children.size { is_share_of(method.shares[i], node.children[i]) }
+}
+
+spec fn is_share_of(share: Share, node: Node) -> Bool {
+  parse_percent(node.value) == share.percent and is_output_of(share.output, node)
+}
+
+spec fn is_output_of(output: Output, node: Node) -> Bool {
+  match output {
+    :product(product) => node.children.is_empty() and product.line == node.line
+    :waste(_) => node.children.is_empty()
+    :piece(piece) => is_piece_of(piece, node)
+  }
+}
+
 fn complain(edit problems: List<Problem>, node: Node, message: Str) {
   problems.push(Problem { line: node.line, message })
 }
 
 fn read_large_cut(node: Node, edit problems: List<Problem>) -> LargeCut? {
+  claim problems.size >= old problems.size + Int(result is none)
+  claim if result is some(cut) { is_cut_of(cut, node) }
+
   name = Name(node.label)
   if name.is_empty() or name.after("method") is not none {
     complain(edit problems, node, `expected a large cut, as in "loin: 12.5 kg"`)
@@ -52,13 +97,21 @@ fn read_large_cut(node: Node, edit problems: List<Problem>) -> LargeCut? {
 }
 
 fn read_piece(node: Node, name: Name, edit problems: List<Problem>) -> Piece? {
+  claim problems.size >= old problems.size + Int(result is none)
+  claim if result is some(piece) { is_piece_of(piece, node) }
+
   if node.children.is_empty() {
     complain(edit problems, node, "\"{name.text}\" has no method under it")
     return none
   }
 
   var methods = List<Method>(), seen = Set<Text>()
-  for child in node.children {
+  for at, child in node.children {
+    invariant methods.size <= at and problems.size >= old problems.size + at - methods.size
+    invariant if methods.size == at {
+      every i in 0..at { is_method_of(methods[i], node.children[i]) }
+    }
+
     method_name = Name(child.label).after("method") else Name("")
     if method_name.is_empty() {
       complain(edit problems, child, `expected a method, as in "method steaks: labor 4.50"`)
@@ -78,6 +131,9 @@ fn read_piece(node: Node, name: Name, edit problems: List<Problem>) -> Piece? {
 }
 
 fn read_method(node: Node, name: Name, edit problems: List<Problem>) -> Method? {
+  claim problems.size >= old problems.size + Int(result is none)
+  claim if result is some(method) { is_method_of(method, node) }
+
   labor = parse_labor(node.value)
   if labor is none {
     complain(
@@ -90,7 +146,13 @@ fn read_method(node: Node, name: Name, edit problems: List<Problem>) -> Method? 
   // The percentages are kept apart from the shares, so that the total is checked even if there's a
   // mistake further down.
   var percents = List<Percent>(), shares = List<Share>()
-  for child in node.children {
+  for at, child in node.children {
+    invariant shares.size <= percents.size <= at
+    invariant problems.size >= old problems.size + Int(labor is none) + at - shares.size
+    invariant if shares.size == at {
+      every i in 0..at { is_share_of(shares[i], node.children[i]) }
+    }
+
     if Name(child.label).after("method") is not none {
       complain(edit problems, child, "a method goes under the piece that it divides")
       continue
@@ -130,6 +192,9 @@ fn wrong_total_message(method: Name, total: Percentage) -> Text {
 }
 
 fn read_output(node: Node, edit problems: List<Problem>) -> Output? {
+  claim problems.size >= old problems.size + Int(result is none)
+  claim if result is some(output) { is_output_of(output, node) }
+
   name = Name(node.label)
   is_waste = name.after("waste") is not none
   grade = name.after("trim")

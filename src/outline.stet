@@ -5,14 +5,23 @@ import ./problems { Problem }
 
 pub data Node { line: Int, label: Text, value: Text, children: List<Node> }
 
-type Line { number: Int, indent: Int, content: Str }
+type Line { number: Int, indent: Size, content: Str }
 
 // Fails with the first line whose indentation or ending is unclear, since that changes what later
 // lines mean.
 pub fn parse(text: Str) -> List<Node> {
+  // No line is lost or repeated on its way into the tree.
+  claim if succeeds {
+    line_numbers(result) == content_lines(text).map(line => line.number)
+  }
+
   lines = content_lines(text)
   var at = 0
   read_block(lines, edit at, indent: 0, parent_indent: -1)
+}
+
+spec fn line_numbers(nodes: [Node]) -> [Int] {
+  nodes.flat_map(node => [node.line] + line_numbers(node.children))
 }
 
 // Leaves out blank lines and comments.
@@ -50,8 +59,18 @@ fn is_comment(content: Str) -> Bool {
 
 // Reads sibling lines and all that's under them, until a line that's no deeper than their parent.
 fn read_block(lines: [Line], edit at: Int, indent: Int, parent_indent: Int) -> List<Node> {
+  require 0 <= at <= lines.size
+  claim if succeeds {
+    old at <= at <= lines.size
+      and (at == lines.size or lines[at].indent <= parent_indent)
+      and line_numbers(result) == lines[old at..at].map(line => line.number)
+  }
+
   var nodes = List<Node>()
   while lines.get(at) is some(line) and line.indent > parent_indent {
+    invariant old at <= at <= lines.size
+    invariant line_numbers(nodes) == lines[old at..at].map(each => each.number)
+
     if line.indent != indent {
       fail Problem { line: line.number, message: "the indentation doesn't match any line above" }
     }
