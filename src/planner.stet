@@ -131,8 +131,26 @@ fn weigh_shares(method: Method, weight: Weight) -> List<Weight> {
     is_within_a_gram(result[i], method.shares[i].percent, weight)
   }
 
+  // Spare grams go to the shares that lost most, and then to the earlier ones. split_by_weights
+  // says that in its comment but not in a claim, so it can't be proved here.
+  tested claim every i in 0..result.size {
+    every j in 0..result.size {
+      if is_rounded_up(result[i], method.shares[i].percent, weight)
+          and not is_rounded_up(result[j], method.shares[j].percent, weight) {
+        loss(method.shares[i].percent, weight) + Int(i < j) > loss(method.shares[j].percent, weight)
+      }
+    }
+  }
+
   whole: Kilograms = weight
   parts = whole.split_by_weights(method.shares.map(share => share.percent.units))
     else panic("a method's shares total 100%")
   parts.map(part => Weight.of(part) else panic("no share is negative"))
 }
+
+spec fn is_rounded_up(part: Weight, percent: Percent, whole: Weight) -> Bool {
+  1_000_000 * part.units > whole.units * percent.units
+}
+
+// What rounding down takes from a share, in millionths of a gram.
+spec fn loss(percent: Percent, whole: Weight) -> Int { whole.units * percent.units % 1_000_000 }

@@ -1,5 +1,7 @@
+import ./names { Name }
 import ./notation
 import ./prices as price_list
+import ./tree { Labor }
 
 // The loin is worth more as steaks than whole, but only if it's heavy enough to repay the labor.
 fn side(weight: Str) -> Text {
@@ -43,6 +45,32 @@ test "weights that don't divide evenly still total the piece" {
     "c,1",
   )
   expect decision.method().portions.map(portion => portion.weight) == [0.333, 0.334, 0, 0.333]
+}
+
+fn grams_of_shares(grams: Int, percents: [Percent]) -> List<Int> {
+  shares = percents.map(percent => Share { percent, output: :waste(Name("waste")) })
+  method = Method.of(Name("a"), Labor { per_piece: 0, per_kilogram: 0 }, shares)
+    else panic("the shares total 100%")
+  weigh_shares(method, Kilograms.units(grams)).map(weight => weight.units)
+}
+
+test "spare grams go to the shares that lost most, and not to the largest or the first" {
+  expect grams_of_shares(10, [71, 12, 17]) == [7, 1, 2]
+  expect grams_of_shares(10, [54, 29, 17]) == [5, 3, 2]
+}
+
+test "of shares that lost the same, the earlier get the spare grams" {
+  expect grams_of_shares(1, [0, 50, 50]) == [0, 1, 0]
+  expect grams_of_shares(7, [25, 25, 25, 25]) == [2, 2, 2, 1]
+  expect grams_of_shares(10, [15, 85]) == [2, 8]
+  expect grams_of_shares(10, [85, 15]) == [9, 1]
+  expect grams_of_shares(10, [16, 16, 68]) == [2, 1, 7]
+  expect grams_of_shares(130, List.filled(100, 1)) == List.filled(30, 2) + List.filled(70, 1)
+}
+
+test "the largest weight is split without overflow" {
+  half = Int.max_value() / 2
+  expect grams_of_shares(Int.max_value(), [50, 50]) == [half + 1, half]
 }
 
 test "an unpriced product stops the choice, even in a method that looks hopeless" {
