@@ -53,13 +53,20 @@ pub fn Money.exceeds(self, other: Money) -> Bool {
   @units.compare(other.units) > 0
 }
 
-pub fn Money.is_zero(self) -> Bool { @units.is_zero() }
+pub fn Money.is_zero(self) -> Bool {
+  claim result == (@exact() == 0)
+
+  @units.is_zero()
+}
+
+pub fn Money.text(self) -> Text { with_point(@cents(), 2) }
 
 // Rounds to the nearest cent, with half a cent going away from zero.
-pub fn Money.text(self) -> Text {
-  cents =
-    @units.div_rounded(big.Integer.from_int(100_000), :half_up) else panic("the divisor isn't zero")
-  with_point(cents, 2)
+fn Money.cents(self) -> big.Integer {
+  spec error = 100_000 * result.value() - @exact()
+  claim if @exact() >= 0 { -50_000 < error <= 50_000 } else { -50_000 <= error < 50_000 }
+
+  @units.div_rounded(big.Integer.from_int(100_000), :half_up) else panic("the divisor isn't zero")
 }
 
 // Shows two decimal places, or as many more as the rate has.

@@ -19,11 +19,11 @@ pub type Decision {
   claim every option in @options { option.value.exact() <= @value.exact() }
   claim every i in 0..@chosen { @options[i].value.exact() < @value.exact() }
 
-  // The runner-up is the best of the others, if there are any.
+  // The runner-up is the best of the others, if there are any. Of equals, it's the first.
   claim (@runner_up is none) == (@options.size == 1)
   claim if @runner_up is some(second) {
     second < @options.size and second != @chosen and every i in 0..@options.size {
-      i == @chosen or @options[i].value.exact() <= @options[second].value.exact()
+      i == @chosen or @options[i].value.exact() + Int(i < second) <= @options[second].value.exact()
     }
   }
 
@@ -131,6 +131,10 @@ pub fn Decision.margin(self) -> Margin? {
     every i in 0..@options.size {
       i == @chosen or @options[i].value.exact() <= @value.exact() - margin.lead.exact()
     }
+  }
+
+  claim if result is some(margin) {
+    @runner_up is some(at) and margin.runner_up == @options[at].method
   }
 
   second = @options[try @runner_up]
