@@ -2,12 +2,12 @@
 import cli
 import io
 import system
+import ./day { lists_unpriced, plan_day }
 import ./notation
-import ./planner
 import ./prices { Prices }
 import ./problems { Problem }
-import ./report { CutResult }
-import ./tree { LargeCut }
+import ./report
+import ./tree { LargeCut, Product }
 
 // Picks the most valuable way to cut a carcass.
 type Command =
@@ -34,9 +34,15 @@ fn read_text(file: cli.File) -> Text {
 }
 
 fn print_problems(file: cli.File, problems: [Problem]) {
-  for problem in problems {
-    Log.line(system.unquoted_line("{file.text()}:{problem.line}: {problem.message}"))
-  }
+  for problem in problems { Log.line(located(file, problem)) }
+}
+
+fn located(file: cli.File, problem: Problem) -> LogLine {
+  system.unquoted_line("{file.text()}:{problem.line}: {problem.message}")
+}
+
+fn no_price(product: Product) -> Problem {
+  Problem { line: product.line, message: "no price for \"{product.name.text}\"" }
 }
 
 fn read_cuts(file: cli.File) -> List<LargeCut> {
@@ -56,13 +62,30 @@ fn read_prices(file: cli.File) -> Prices {
 }
 
 fn print_plan(spec_file: cli.File, prices_file: cli.File) -> Exit {
-  cuts = read_cuts(spec_file)
-  price_list = read_prices(prices_file)
-  results = cuts.map(cut => CutResult { cut, outcome: planner.plan_cut(cut, price_list) })
-  missing = report.missing_prices(results)
-  print_problems(spec_file, missing)
-  Console.print(report.render(results).trim_end())
-  if missing.is_empty() { :done } else { :unpriced }
+  claim if succeeds {
+    any read_cuts(_) returned cuts {
+      any read_prices(_) returned price_list {
+        any print_unpriced(_, listed) returned _ {
+          lists_unpriced(listed, cuts, price_list)
+            and result == if listed.is_empty() { Exit.done } else { Exit.unpriced }
+        }
+      }
+    }
+  }
+
+  today = plan_day(read_cuts(spec_file), read_prices(prices_file))
+  print_unpriced(spec_file, today.unpriced)
+  Console.print(report.render(today.results).trim_end())
+  if today.unpriced.is_empty() { :done } else { :unpriced }
+}
+
+fn print_unpriced(file: cli.File, products: [Product]) {
+  claim Log.line.calls.size == products.size
+  claim before Log.line(line) {
+    line == located(file, no_price(products[Log.line.calls.size]))
+  }
+
+  for product in products { Log.line(located(file, no_price(product))) }
 }
 
 fn run(command: Command) -> Exit {
@@ -77,6 +100,8 @@ fn run(command: Command) -> Exit {
 }
 
 fn main() -> u8 {
+  claim (result == 3) == (print_plan returned :unpriced)
+
   command = cli.read<Command>("cutplan") catch e { return cli.report(e) }
   exit = run(command) catch stopped { stopped.exit }
   exit.code

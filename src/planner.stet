@@ -6,18 +6,13 @@ import ./tree { LargeCut, Method, Output, Piece, Product, Share }
 
 pub type Outcome = planned(Decision) | unpriced(List<Product>)
 
+pub fn Outcome.unpriced_products(self) -> List<Product> {
+  if self is :unpriced(products) { products } else { [] }
+}
+
 // A method with an unpriced product could be the best one. So if there's any, nothing is chosen.
 pub fn plan_cut(cut: LargeCut, prices: Prices) -> Outcome {
-  claim match result {
-    :planned(decision) => decision.weight == cut.weight and follows(decision, cut.piece, prices)
-    :unpriced(missing) => missing.size > 0 and every product: Product {
-      missing.has(product) == lacks_price(cut.piece, product, prices)
-    }
-  }
-
-  claim every product: Product {
-    if lacks_price(cut.piece, product, prices) { result is :unpriced(_) }
-  }
+  claim is_outcome_of(result, cut, prices)
 
   missing = find_unpriced(cut.piece, prices)
   if not missing.is_empty() { return :unpriced(missing) }
@@ -25,8 +20,19 @@ pub fn plan_cut(cut: LargeCut, prices: Prices) -> Outcome {
   :planned(decide(cut.piece, cut.weight, prices))
 }
 
+pub spec fn is_outcome_of(outcome: Outcome, cut: LargeCut, prices: Prices) -> Bool {
+  match outcome {
+    :planned(decision) => decision.weight == cut.weight
+      and follows(decision, cut.piece, prices)
+      and every product: Product { not lacks_price(cut.piece, product, prices) }
+    :unpriced(missing) => missing.size > 0 and every product: Product {
+      missing.has(product) == lacks_price(cut.piece, product, prices)
+    }
+  }
+}
+
 // Says that `product` comes of some method, at any depth, and isn't in the price list.
-spec fn lacks_price(piece: Piece, product: Product, prices: Prices) -> Bool {
+pub spec fn lacks_price(piece: Piece, product: Product, prices: Prices) -> Bool {
   any method in piece.methods {
     any share in method.shares { share_lacks_price(share, product, prices) }
   }

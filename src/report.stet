@@ -1,14 +1,10 @@
 // Lays out the plans as cutting instructions.
 import unicode
 import ./amounts { Money, Weight, kilograms_text, rate_text }
+import ./day { CutResult }
 import ./names { Name }
 import ./plan { Decision, Portion }
-import ./planner { Outcome }
-import ./problems { Problem }
 import ./totals { Pool, Totals }
-import ./tree { LargeCut }
-
-pub data CutResult { cut: LargeCut, outcome: Outcome }
 
 // One line of the table. A row with nothing in it is a blank line.
 type Row {
@@ -20,24 +16,6 @@ type Row {
 }
 
 fn Row.cells(self) -> List<Text> { [@label, @weight, @price, @value, @note] }
-
-// Names each unpriced product once, at the first line that yields it.
-pub fn missing_prices(results: [CutResult]) -> List<Problem> {
-  var problems = List<Problem>(), seen = Set<Text>()
-  for result in results {
-    :unpriced(products) = result.outcome else continue
-    for product in products {
-      if seen.add(product.name.key) {
-        problems.push(Problem {
-          line: product.line,
-          message: "no price for \"{product.name.text}\"",
-        })
-      }
-    }
-  }
-
-  problems
-}
 
 pub fn render(results: [CutResult]) -> Text {
   var rows: List<Row> = [

@@ -1,0 +1,53 @@
+// Plans all of the day's large cuts, and finds the prices that they lack.
+import ./planner { Outcome, is_outcome_of, lacks_price }
+import ./prices { Prices }
+import ./tree { LargeCut, Product }
+
+pub data Day { results: List<CutResult>, unpriced: List<Product> }
+
+pub data CutResult { cut: LargeCut, outcome: Outcome }
+
+pub fn plan_day(cuts: [LargeCut], prices: Prices) -> Day {
+  claim result.results.size == cuts.size and every i in 0..cuts.size {
+    result.results[i].cut == cuts[i] and is_outcome_of(result.results[i].outcome, cuts[i], prices)
+  }
+
+  claim lists_unpriced(result.unpriced, cuts, prices)
+
+  results = cuts.map(cut => CutResult { cut, outcome: planner.plan_cut(cut, prices) })
+  unpriced = first_of_each_name(results.flat_map(each => each.outcome.unpriced_products()))
+  Day { results, unpriced }
+}
+
+// Says that `listed` names each product that any cut may yield and that has no price, once, and
+// names nothing else.
+pub spec fn lists_unpriced(listed: [Product], cuts: [LargeCut], prices: Prices) -> Bool {
+  (every product in listed {
+    any cut in cuts { lacks_price(cut.piece, product, prices) }
+  })
+    and every cut in cuts {
+      every product: Product {
+        if lacks_price(cut.piece, product, prices) { times_named(listed, product.name.key) == 1 }
+      }
+    }
+}
+
+spec fn times_named(products: [Product], key: Text) -> Int {
+  products.count(product => product.name.key == key)
+}
+
+fn first_of_each_name(products: [Product]) -> List<Product> {
+  claim every product in result { products.has(product) }
+  claim every product in products { times_named(result, product.name.key) == 1 }
+
+  var firsts = List<Product>(), seen = Set<Text>()
+  for at, product in products {
+    invariant every key: Text { times_named(firsts, key) == Int(seen.has(key)) }
+    invariant every earlier in products[..at] { seen.has(earlier.name.key) }
+    invariant every first in firsts { products.has(first) }
+
+    if seen.add(product.name.key) { firsts.push(product) }
+  }
+
+  firsts
+}
