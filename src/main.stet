@@ -75,7 +75,7 @@ fn print_plan(spec_file: cli.File, prices_file: cli.File) -> Exit {
 
   today = plan_day(read_cuts(spec_file), read_prices(prices_file))
   print_unpriced(spec_file, today.unpriced)
-  Console.print(report.render(today.results).trim_end())
+  Console.print(report.render(today).trim_end())
   if today.unpriced.is_empty() { :done } else { :unpriced }
 }
 

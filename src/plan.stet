@@ -1,6 +1,7 @@
 // A plan: every method for a piece with its weights and value, and the one that's chosen.
 import ./amounts { Money, Rate, Weight }
 import ./names { Name }
+import ./prices { Prices }
 
 // The choice for one piece. `chosen` and `runner_up` are positions in `options`.
 pub type Decision {
@@ -48,6 +49,19 @@ pub spec fn worth(portion: Portion) -> Int {
     :sell(_, price) => portion.weight.units * price.units
     :discard(_) => 0
     :divide(decision) => decision.value.exact()
+  }
+}
+
+// Says that the chosen methods, at any depth, sell each product at its listed price.
+pub spec fn sells_at(decision: Decision, prices: Prices) -> Bool {
+  every portion in decision.options[decision.chosen].portions { portion_sells_at(portion, prices) }
+}
+
+pub spec fn portion_sells_at(portion: Portion, prices: Prices) -> Bool {
+  match portion.fate {
+    :sell(name, price) => prices.get(name.key) == price
+    :discard(_) => true
+    :divide(decision) => sells_at(decision, prices)
   }
 }
 

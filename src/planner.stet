@@ -1,6 +1,6 @@
 // Plans a large cut: weighs out and prices every method in its tree, from the bottom up.
 import ./amounts { Kilograms, Percent, Weight }
-import ./plan { Costing, Decision, Fate, Portion }
+import ./plan { Costing, Decision, Fate, Portion, portion_sells_at, sells_at }
 import ./prices { Prices }
 import ./tree { LargeCut, Method, Output, Piece, Product, Share }
 
@@ -13,6 +13,7 @@ pub fn Outcome.unpriced_products(self) -> List<Product> {
 // A method with an unpriced product could be the best one. So if there's any, nothing is chosen.
 pub fn plan_cut(cut: LargeCut, prices: Prices) -> Outcome {
   claim is_outcome_of(result, cut, prices)
+  claim if result is :planned(decision) { sells_at(decision, prices) }
 
   missing = find_unpriced(cut.piece, prices)
   if not missing.is_empty() { return :unpriced(missing) }
@@ -103,6 +104,7 @@ fn unpriced_in(share: Share, prices: Prices) -> List<Product> {
 
 fn decide(piece: Piece, weight: Weight, prices: Prices) -> Decision {
   claim result.weight == weight and follows(result, piece, prices)
+  claim sells_at(result, prices)
 
   options = piece.methods.map(method => cost(method, weight, prices))
   Decision(piece.name, weight, options)
@@ -110,6 +112,7 @@ fn decide(piece: Piece, weight: Weight, prices: Prices) -> Decision {
 
 fn cost(method: Method, weight: Weight, prices: Prices) -> Costing {
   claim costs(result, method, weight, prices)
+  claim every portion in result.portions { portion_sells_at(portion, prices) }
   claim result.portions.sum(portion => portion.weight) == weight
 
   weights = weigh_shares(method, weight)

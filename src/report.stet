@@ -1,10 +1,10 @@
 // Lays out the plans as cutting instructions.
 import unicode
 import ./amounts { Money, Weight, kilograms_text, rate_text }
-import ./day { CutResult }
+import ./day { Day }
 import ./names { Name }
 import ./plan { Decision, Portion }
-import ./totals { Pool, Totals }
+import ./totals { Pool }
 
 // One line of the table. A row with nothing in it is a blank line.
 type Row {
@@ -17,7 +17,7 @@ type Row {
 
 fn Row.cells(self) -> List<Text> { [@label, @weight, @price, @value, @note] }
 
-pub fn render(results: [CutResult]) -> Text {
+pub fn render(day: Day) -> Text {
   var rows: List<Row> = [
     Row {
       label: "CUTTING INSTRUCTIONS",
@@ -27,7 +27,7 @@ pub fn render(results: [CutResult]) -> Text {
       note: "margin",
     },
   ]
-  for result in results {
+  for result in day.results {
     rows.push(Row {})
     match result.outcome {
       :planned(decision) => add_decision(edit rows, decision, depth: 0)
@@ -38,7 +38,7 @@ pub fn render(results: [CutResult]) -> Text {
     }
   }
 
-  add_summary(edit rows, results)
+  add_summary(edit rows, day)
   unicode.format_table(rows.map(row => row.cells()), [:left, :right, :right, :right, :left])
 }
 
@@ -78,16 +78,11 @@ fn margin_note(decision: Decision) -> Text {
   "{lead} over {margin.runner_up.text}"
 }
 
-fn add_summary(edit rows: List<Row>, results: [CutResult]) {
-  var totals = Totals(), planned_count = 0
-  for result in results {
-    :planned(decision) = result.outcome else continue
-    totals.add(decision)
-    planned_count += 1
-  }
-
+fn add_summary(edit rows: List<Row>, day: Day) {
+  planned_count = day.results.count(result => result.outcome is :planned(_))
   if planned_count == 0 { return }
 
+  totals = day.totals
   pools = totals.pools.values().sorted_by(pool => pool.name.key)
   add_pools(edit rows, "PRODUCTS", pools.filter(pool => not pool.is_trim()))
   add_pools(edit rows, "TRIM POOLS", pools.filter(pool => pool.is_trim()))
@@ -98,7 +93,7 @@ fn add_summary(edit rows: List<Row>, results: [CutResult]) {
     label: "TOTAL",
     weight: kilograms_text(pools.sum(pool => pool.grams) + totals.waste_grams),
     value: value_of(pools).minus(totals.labor).text(),
-    note: if planned_count < results.size { "INCOMPLETE: only the planned cuts" } else { "" },
+    note: if planned_count < day.results.size { "INCOMPLETE: only the planned cuts" } else { "" },
   })
 }
 

@@ -1,29 +1,36 @@
 // Adds up what the chosen methods yield. Each product has one pool, and so does each grade of trim.
 import ./amounts { Money, Rate }
 import ./names { Name }
-import ./plan { Decision, Portion, worth }
+import ./plan { Decision, Portion, portion_sells_at, sells_at, worth }
+import ./prices { Prices }
 
 pub data Pool { name: Name, price: Rate, grams: i128, value: Money }
 
-// Each pool is under its `Name.key`.
 pub type Totals {
   pub readonly pools: Map<Text, Pool>,
   pub readonly waste_grams: i128,
   pub readonly labor: Money,
+  pub readonly prices: ProofOnly<Prices>,
 }
+  // A pool is worth its weight at its listed price.
+  claim every key, pool in @pools {
+    pool.name.key == key
+      and @prices.get(key) == pool.price
+      and pool.value.exact() == pool.grams * pool.price.units
+  }
 
-spec fn Totals.pooled_grams(self, key: Text) -> Int {
+pub spec fn Totals.pooled_grams(self, key: Text) -> Int {
   if @pools.get(key) is some(pool) { pool.grams } else { 0 }
 }
 
-spec fn Totals.all_grams(self) -> Int { @pools.values().sum(pool => pool.grams) + @waste_grams }
+pub spec fn Totals.all_grams(self) -> Int { @pools.values().sum(pool => pool.grams) + @waste_grams }
 
-spec fn Totals.net_value(self) -> Int {
+pub spec fn Totals.net_value(self) -> Int {
   @pools.values().sum(pool => pool.value.exact()) - @labor.exact()
 }
 
 // How much of one product the chosen methods yield, at any depth.
-spec fn sold_grams(decision: Decision, key: Text) -> Int {
+pub spec fn sold_grams(decision: Decision, key: Text) -> Int {
   decision.options[decision.chosen].portions.sum(portion => portion_sold_grams(portion, key))
 }
 
@@ -35,17 +42,45 @@ spec fn portion_sold_grams(portion: Portion, key: Text) -> Int {
   }
 }
 
-pub fn Totals.new() -> Totals {
+pub spec fn discarded_grams(decision: Decision) -> Int {
+  decision.options[decision.chosen].portions.sum(portion => portion_discarded_grams(portion))
+}
+
+spec fn portion_discarded_grams(portion: Portion) -> Int {
+  match portion.fate {
+    :sell(_, _) => 0
+    :discard(_) => portion.weight.units
+    :divide(decision) => discarded_grams(decision)
+  }
+}
+
+// The labor of the chosen methods, at any depth.
+pub spec fn labor_cost(decision: Decision) -> Int {
+  method = decision.options[decision.chosen]
+  method.labor.exact() + method.portions.sum(portion => portion_labor_cost(portion))
+}
+
+spec fn portion_labor_cost(portion: Portion) -> Int {
+  if portion.fate is :divide(decision) { labor_cost(decision) } else { 0 }
+}
+
+pub fn Totals.new(prices: Prices) -> Totals {
+  claim identical(result.prices, prices)
   claim result.pools.is_empty() and result.waste_grams == 0 and result.labor.exact() == 0
 
-  Totals { pools: Map(), waste_grams: 0, labor: Money.zero() }
+  Totals { pools: Map(), waste_grams: 0, labor: Money.zero(), prices: proof_only(prices) }
 }
 
 pub fn Totals.add(edit self, decision: Decision) {
+  proved require sells_at(decision, @prices)
+
+  claim identical(@prices, old @prices)
   claim every key: Text {
     @pooled_grams(key) == (old self).pooled_grams(key) + sold_grams(decision, key)
   }
 
+  claim @waste_grams == old @waste_grams + discarded_grams(decision)
+  claim @labor.exact() == (old @labor).exact() + labor_cost(decision)
   claim @all_grams() == (old self).all_grams() + decision.weight.units
   claim @net_value() == (old self).net_value() + decision.value.exact()
 
@@ -57,6 +92,11 @@ pub fn Totals.add(edit self, decision: Decision) {
           + method.portions[..at].sum(each => portion_sold_grams(each, key))
     }
 
+    invariant identical(@prices, old @prices)
+    invariant @waste_grams
+      == old @waste_grams + method.portions[..at].sum(each => portion_discarded_grams(each))
+    invariant @labor.exact()
+      == (old @labor).exact() + method.portions[..at].sum(each => portion_labor_cost(each))
     invariant @all_grams()
       == (old self).all_grams() + method.portions[..at].sum(each => each.weight).units
     invariant @net_value()
@@ -69,10 +109,15 @@ pub fn Totals.add(edit self, decision: Decision) {
 }
 
 fn Totals.add_portion(edit self, portion: Portion) {
+  proved require portion_sells_at(portion, @prices)
+
+  claim identical(@prices, old @prices)
   claim every key: Text {
     @pooled_grams(key) == (old self).pooled_grams(key) + portion_sold_grams(portion, key)
   }
 
+  claim @waste_grams == old @waste_grams + portion_discarded_grams(portion)
+  claim @labor.exact() == (old @labor).exact() + portion_labor_cost(portion)
   claim @all_grams() == (old self).all_grams() + portion.weight.units
   claim @net_value() == (old self).net_value() + worth(portion)
 

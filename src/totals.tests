@@ -4,7 +4,7 @@ import ./prices
 
 fn totals_of(spec_text: Str) -> Totals {
   price_list = prices.parse("product,price\nsteak,20\ntrim a,5\ntrim b,2")
-  var totals = Totals()
+  var totals = Totals(price_list)
   for cut in notation.parse(spec_text) {
     :planned(decision) = planner.plan_cut(cut, price_list) else panic("a price is missing")
     totals.add(decision)
