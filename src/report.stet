@@ -4,7 +4,7 @@ import ./amounts { Money, Weight, kilograms_text, rate_text }
 import ./day { Day }
 import ./names { Name }
 import ./plan { Decision, Portion }
-import ./totals { Pool }
+import ./summary { Section, summarize }
 
 // One line of the table. A row with nothing in it is a blank line.
 type Row {
@@ -18,6 +18,21 @@ type Row {
 fn Row.cells(self) -> List<Text> { [@label, @weight, @price, @value, @note] }
 
 pub fn render(day: Day) -> Text {
+  cells = rows_of(day).map(row => row.cells())
+  unicode.format_table(cells, [:left, :right, :right, :right, :left])
+}
+
+fn rows_of(day: Day) -> List<Row> {
+  // The foot has the proved figures, and a total that leaves out a cut never passes for the whole.
+  claim if any each in day.results { each.outcome is :planned(_) } {
+    result is [.., waste, labor, total]
+      and waste.weight == kilograms_text(day.totals.waste_grams)
+      and labor.value == cost_text(day.totals.labor)
+      and total.weight == kilograms_text(summarize(day.totals).total_grams)
+      and total.value == summarize(day.totals).total_value.text()
+      and total.note.is_empty() == every each in day.results { each.outcome is :planned(_) }
+  }
+
   var rows: List<Row> = [
     Row {
       label: "CUTTING INSTRUCTIONS",
@@ -27,19 +42,19 @@ pub fn render(day: Day) -> Text {
       note: "margin",
     },
   ]
-  for result in day.results {
+  for each in day.results {
     rows.push(Row {})
-    match result.outcome {
+    match each.outcome {
       :planned(decision) => add_decision(edit rows, decision, depth: 0)
       :unpriced(_) => rows.push(Row {
-        ..weighed_row(result.cut.piece.name, result.cut.weight, depth: 0),
+        ..weighed_row(each.cut.piece.name, each.cut.weight, depth: 0),
         note: "NOT PLANNED: a price is missing",
       })
     }
   }
 
   add_summary(edit rows, day)
-  unicode.format_table(rows.map(row => row.cells()), [:left, :right, :right, :right, :left])
+  rows
 }
 
 fn add_decision(edit rows: List<Row>, decision: Decision, depth: Int) {
@@ -82,32 +97,31 @@ fn add_summary(edit rows: List<Row>, day: Day) {
   planned_count = day.results.count(result => result.outcome is :planned(_))
   if planned_count == 0 { return }
 
-  totals = day.totals
-  pools = totals.pools.values().sorted_by(pool => pool.name.key)
-  add_pools(edit rows, "PRODUCTS", pools.filter(pool => not pool.is_trim()))
-  add_pools(edit rows, "TRIM POOLS", pools.filter(pool => pool.is_trim()))
+  summary = summarize(day.totals)
+  add_section(edit rows, "PRODUCTS", summary.products)
+  add_section(edit rows, "TRIM POOLS", summary.trim)
   rows.push(Row {})
-  rows.push(Row { label: "WASTE", weight: kilograms_text(totals.waste_grams) })
-  rows.push(Row { label: "LABOR", value: cost_text(totals.labor) })
+  rows.push(Row { label: "WASTE", weight: kilograms_text(day.totals.waste_grams) })
+  rows.push(Row { label: "LABOR", value: cost_text(day.totals.labor) })
   rows.push(Row {
     label: "TOTAL",
-    weight: kilograms_text(pools.sum(pool => pool.grams) + totals.waste_grams),
-    value: value_of(pools).minus(totals.labor).text(),
+    weight: kilograms_text(summary.total_grams),
+    value: summary.total_value.text(),
     note: if planned_count < day.results.size { "INCOMPLETE: only the planned cuts" } else { "" },
   })
 }
 
-fn add_pools(edit rows: List<Row>, heading: Str, pools: [Pool]) {
-  if pools.is_empty() { return }
+fn add_section(edit rows: List<Row>, heading: Str, section: Section) {
+  if section.pools.is_empty() { return }
 
   rows.push(Row {})
   rows.push(Row {
     label: heading,
-    weight: kilograms_text(pools.sum(pool => pool.grams)),
-    value: value_of(pools).text(),
+    weight: kilograms_text(section.grams),
+    value: section.value.text(),
   })
 
-  for pool in pools {
+  for pool in section.pools {
     rows.push(Row {
       label: indented(pool.name.text, 1),
       weight: kilograms_text(pool.grams),
@@ -115,12 +129,6 @@ fn add_pools(edit rows: List<Row>, heading: Str, pools: [Pool]) {
       value: pool.value.text(),
     })
   }
-}
-
-fn value_of(pools: [Pool]) -> Money {
-  var value = Money.zero()
-  for pool in pools { value = value.plus(pool.value) }
-  value
 }
 
 fn cost_text(cost: Money) -> Text { Money.zero().minus(cost).text() }
