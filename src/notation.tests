@@ -58,6 +58,8 @@ test "a line in the wrong place, or with a part missing, is refused" {
   expect complaints("# nothing") == ["1: there are no cuts"]
   expect complaints("loin: 1 kg") == [`1: "loin" has no method under it`]
   expect complaints("method a: labor 0") == [`1: expected a large cut, as in "loin: 12.5 kg"`]
+  expect complaints(": 1 kg\n method a: labor 0\n  b: 100%")
+    == [`1: expected a large cut, as in "loin: 12.5 kg"`]
   expect complaints("loin: 1 kg\n  steak: 100%")
     == [`2: expected a method, as in "method steaks: labor 4.50"`]
   expect complaints(with_shares(["method b: labor 0"]))

@@ -21,6 +21,8 @@ test "indentation that could mean two things is refused" {
 
 test "a name may start with an item number" {
   expect shape(parse("a\n  b\n#\n#note\n#109 rib: 5 kg\n  c")) == "a(b()) #109 rib(c())"
+  digit = each(0..10)
+  expect shape(parse("#{digit} rib")) == "#{digit} rib()"
 }
 
 test "a line break that isn't LF or CR LF is refused, unless there's nothing for it to hide" {

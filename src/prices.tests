@@ -32,6 +32,10 @@ test "a decimal comma isn't taken for a smaller price" {
     == ["2: expected a price with up to 4 decimals, as in 12.50"]
 }
 
+test "a row with a cell missing is refused" {
+  expect complaints("product,price\nrib 12.50") == ["2: expected 2 cells, as in the header"]
+}
+
 test "a file that isn't a price list is refused" {
   expect complaints(each("", "rib,3")) == [`1: expected a header with one column named "product"`]
   expect complaints(each("product,cost", "product,price,price"))
