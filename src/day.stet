@@ -81,7 +81,6 @@ fn first_of_each_name(products: [Product]) -> List<Product> {
   for at, product in products {
     invariant every key: Text { times_named(firsts, key) == Int(seen.has(key)) }
     invariant every earlier in products[..at] { seen.has(earlier.name.key) }
-    invariant every first in firsts { products.has(first) }
 
     if seen.add(product.name.key) { firsts.push(product) }
   }

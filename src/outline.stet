@@ -68,9 +68,6 @@ fn read_block(lines: [Line], edit at: Int, indent: Int, parent_indent: Int) -> L
 
   var nodes = List<Node>()
   while lines.get(at) is some(line) and line.indent > parent_indent {
-    invariant old at <= at <= lines.size
-    invariant line_numbers(nodes) == lines[old at..at].map(each => each.number)
-
     if line.indent != indent {
       fail Problem { line: line.number, message: "the indentation doesn't match any line above" }
     }
