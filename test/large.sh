@@ -23,6 +23,13 @@ awk 'BEGIN {
 }' > many.cuts
 expect_total many.cuts 'TOTAL 500,000.000 4,000,000.00'
 
+# With no prices, each of the 50,000 products and the one grade is reported once.
+echo product,price > blank.csv
+code=0
+"$PROGRAM" plan many.cuts blank.csv > out 2> err || code=$?
+outcome="$code $(grep -c 'no price for' err) $(grep -c 'NOT PLANNED' out)"
+[ "$outcome" = '3 50001 50000' ] || { echo "with no prices, got '$outcome'"; exit 1; }
+
 # One cut has 50,000 methods, and the last takes the least labor.
 awk 'BEGIN {
   print "cut: 10 kg"
