@@ -13,6 +13,8 @@
 3. A product with no price is reported, and never assumed worthless.
 4. A margin is the chosen method's lead over the best of the others.
 5. Every gram of trimmings in the plan is in the pool for its grade, once.
+6. No cut, method or share that's written is dropped without a word.
+7. The summary adds up the planned cuts and nothing else, and says so if any cut is left out.
 
 ## Other rules
 - Of methods with equal value, the one that's listed first is chosen. The same goes for the runner-up.
@@ -20,9 +22,11 @@
 - Values are compared exactly, and each is rounded to the cent only to be printed, with half a cent going away from zero. So a column can differ from its total by a few cents.
 - Spare grams go to the shares that lost most by rounding down, and to the earlier of two that lost the same.
 - A product needs a price even if its share is 0%. A missing price is reported once, at the first line that needs it.
+- A pool is shown under its name as it's first typed in the printed instructions.
 - A price for a name that no method sells is ignored, and so are other columns. Waste is never priced, so make bones a product if they're sold or cost a fee.
 - A product can't be in the price list twice, and two methods of one piece can't share a name. Large cuts and shares can.
 - A large cut needs a method and a weight above 0, with up to 3 decimals. Prices and labor have up to 4, and labor can't be negative.
 - A name can't contain a colon. It can contain `#`, and a line that starts with `#` and a digit is a name and not a comment.
+- A comment hides only its own line. So if just the first line of a large cut is commented out, its methods pass to the cut above.
 - Lines end with LF or CR LF. A lone CR in the middle of a line of the specification is a mistake, even in a comment, and so is a vertical tab, a form feed or a Unicode line break.
 - A mistake in indentation, in a line's ending or in the structure of the CSV, is reported alone. Other mistakes in a file are reported together. The prices aren't read until the specification is right.

@@ -86,12 +86,39 @@ The price list is CSV with the columns `product` and `price`, which is per kilog
 
 ## How sure is it?
 
-These are proved, for any tree of methods and any prices once they've been read:
-- Every method's shares total 100%. Its weights total exactly the weight of its piece, and each is less than a gram from its share.
+### Proved
+
+Reading the specification:
+- If it's accepted, each line that isn't blank or a comment becomes one cut, method or share, in order. Each has the weight, labor or percentage that was read from its own line.
+- If it's refused, there's at least one problem to report.
+- Every method's shares total 100%.
+
+Planning, for any tree of methods and any prices once they've been read:
+- A method's weights total exactly the weight of its piece, and each is less than a gram from its share.
 - Every method of every piece is valued, at the listed prices and with its own labor. One is chosen, and none is worth more.
 - No other combination of methods for a large cut is worth more, at those weights.
-- A margin is the lead over the best of the other methods.
-- A large cut gets a plan only if all the products of all its methods have prices. Otherwise the planner returns exactly the products that don't.
-- Adding a cut's plan to the totals gives each pool exactly the weight that the chosen methods yield under its name. The pools and the waste grow by the cut's weight, and the pools' value less labor by the plan's value.
+- A margin is the lead over the best of the other methods. Of equals, the first is chosen, and the first of the rest is the runner-up.
 
-These are only tested: reading the two files, matching names, the messages and exit codes, and the printed table, with its summary and its rounding to cents. The tests compare the whole command with a model that tries every combination of methods, and run it on 50,000 cuts and on 1,000 levels of nesting.
+Missing prices:
+- A large cut gets a plan exactly when all the products of all its methods have prices.
+- `plan` writes one message for each name that lacks a price, under any cut, and none for any other name. The exit code is 3 exactly when there is such a name.
+
+The summary, over all the planned cuts:
+- Each pool weighs what the chosen methods yield under its name, and is worth that weight at its listed price.
+- Each pool is listed once, and PRODUCTS and TRIM POOLS are each the sum of their pools.
+- WASTE is the chosen methods' waste, and LABOR is their labor.
+- TOTAL is the weight of the planned cuts, and the sum of their values. It has a note exactly when a cut was left out.
+- Money is rounded to the nearest cent, with half a cent going away from zero.
+
+The proofs are about runs that finish, so they don't rule out running out of memory or stack. They follow WASTE, LABOR and TOTAL as far as the table's cells, and the other figures as far as the plan and the summary that the table is made from.
+
+### Only tested
+
+- Splitting the specification into lines, telling which are comments, and nesting them by their indents.
+- Reading names and numbers, and telling products, trimmings and waste apart by their names.
+- Reading the price list, and matching names whatever their case and spacing.
+- Which shares get the spare grams.
+- The messages' wording, the line at which a missing price is reported, and the other exit codes.
+- Writing numbers as text, the table's other cells, and laying it out and printing it.
+
+The tests draw specifications of up to three large cuts, with weights to the gram, names typed in several ways and some prices left out. They compare all that the command prints, apart from the padding of its columns, with a model that tries every combination of methods. They also check that a drawn specification reads back as it was written, and that a damaged one is either refused or keeps every line at its depth. Scripts run the built program on 50,000 cuts and on 1,000 levels of nesting.
