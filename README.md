@@ -101,7 +101,7 @@ Planning, for any tree of methods and any prices once they've been read:
 
 Missing prices:
 - A large cut gets a plan exactly when all the products of all its methods have prices.
-- `plan` writes one message for each name that lacks a price, under any cut, and none for any other name. The exit code is 3 exactly when there is such a name.
+- Once both files are accepted, `plan` writes one message for each name that lacks a price, under any cut, and none for any other name. The exit code is 3 exactly when there is such a name.
 
 The summary, over all the planned cuts:
 - Each pool weighs what the chosen methods yield under its name, and is worth that weight at its listed price.
@@ -115,7 +115,7 @@ The proofs are about runs that finish, so they don't rule out running out of mem
 ### Only tested
 
 - Splitting the specification into lines, telling which are comments, and nesting them by their indents.
-- Reading names and numbers, and telling products, trimmings and waste apart by their names.
+- Reading a line's name and numbers, and telling products, trimmings and waste apart by their names.
 - Reading the price list, and matching names whatever their case and spacing.
 - Which shares get the spare grams.
 - The messages' wording, the line at which a missing price is reported, and the other exit codes.

@@ -62,6 +62,8 @@ fn read_prices(file: cli.File) -> Prices {
 }
 
 fn print_plan(spec_file: cli.File, prices_file: cli.File) -> Exit {
+  // Each missing price is printed once, and the run is done only if there are none.
+  claim print_unpriced.calls.size <= 1
   claim if succeeds {
     any read_cuts(_) returned cuts {
       any read_prices(_) returned price_list {
