@@ -43,6 +43,18 @@ test "a comment can't swallow the cuts after a lone carriage return" with scenar
   })
 }
 
+test "a comment can't hand one cut's methods to the cut above" with scenarios {
+  with_tool(() => {
+    first_line = each("# round: 36.5 kg", "#A1 round: 36.5 kg")
+    write_file("spec", example_spec.utf8_lossy().replace("round: 36.5 kg", first_line))
+    expect run_command(each("check spec", "plan spec prices")) == CommandResult {
+      exit_code: 1,
+      stderr: "spec:27: this comment reads as a cut or a piece, but the method on line 28 isn't "
+        + "commented out with it\n",
+    }
+  })
+}
+
 test "a file that can't be read, or a wrong command line, exits with 2" with scenarios {
   with_tool(() => {
     expect run_command("check x")
