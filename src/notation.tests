@@ -216,3 +216,54 @@ test "after a slip, a specification is refused, or has each line at its depth" (
     expect read_depths(cuts) == visible_depths(text)
   }
 }
+
+// The lines of a drawn specification, without its comments and blank lines.
+fn drawn_lines(edit rng: random.Rng) -> List<Text> {
+  drawn = samples.random_cuts(edit rng, :round)
+  text = samples.written(edit rng, drawn).text
+  text.lines().filter(line => not visible_depths(line).is_empty()).map(line => "{line}\n")
+}
+
+fn is_method_line(line: Str) -> Bool { line.trim().lower_ascii().starts_with("method ") }
+
+// Comments out the lines from `start` up to `end`, in one of the ways that people and editors do.
+fn commented_out(edit rng: random.Rng, lines: [Text], start: Int, end: Int) -> Text {
+  mark = samples.pick(edit rng, ["#", "# ", "## ", "# # "])
+  column = rng.below(9)
+  hidden = lines[start..end].map(line => {
+    at = min(column, line.skip(0, " "))
+    "{line[..at]}{mark}{line[at..]}"
+  })
+
+  lines[..start].join("") + hidden.join("") + lines[end..].join("")
+}
+
+// If it were accepted, the method would be offered for some other piece.
+test "a method is refused if its piece is commented out" (seed: u64) {
+  var rng = random.new(seed)
+  lines = drawn_lines(edit rng)
+  depths = visible_depths(lines.join(""))
+  for at, line in lines {
+    if not is_method_line(line) { continue }
+
+    piece_at =
+      depths[..at].find_last_where(depth => depth < depths[at]) else panic("it has a piece")
+    expect not complaints(commented_out(edit rng, lines, piece_at, at)).is_empty()
+  }
+}
+
+test "a whole cut or method can be commented out, which is the same as deleting it" (seed: u64) {
+  var rng = random.new(seed)
+  lines = drawn_lines(edit rng)
+  depths = visible_depths(lines.join(""))
+  for at, line in lines {
+    if depths[at] > 0 and not is_method_line(line) { continue }
+
+    size = depths[at + 1..].find_where(depth => depth <= depths[at]) else lines.size - at - 1
+    end = at + 1 + size
+    blanked = lines[..at].join("") + "\n".repeat(end - at) + lines[end..].join("")
+    commented = commented_out(edit rng, lines, at, end)
+    expect complaints(commented) == complaints(blanked)
+    if complaints(blanked).is_empty() { expect parse(commented) == parse(blanked) }
+  }
+}
