@@ -14,7 +14,8 @@
 4. A margin is the chosen method's lead over the best of the others.
 5. Every gram of trimmings in the plan is in the pool for its grade, once.
 6. No cut, method or share that's written is dropped without a word.
-7. The summary adds up the planned cuts and nothing else, and says so if any cut is left out.
+7. A method is only offered for the piece that it was written under.
+8. The summary adds up the planned cuts and nothing else, and says so if any cut is left out.
 
 ## Other rules
 - Of methods with equal value, the one that's listed first is chosen. The same goes for the runner-up.
@@ -27,6 +28,6 @@
 - A product can't be in the price list twice, and two methods of one piece can't share a name. Large cuts and shares can.
 - A large cut needs a method and a weight above 0, with up to 3 decimals. Prices and labor have up to 4, and labor can't be negative.
 - A name can't contain a colon. It can contain `#`, and a line that starts with `#` and a digit is a name and not a comment.
-- A comment hides only its own line. So if just the first line of a large cut is commented out, its methods pass to the cut above.
+- A comment reads as a cut or a piece if a colon in it is followed by a number of `kg` or `%`. Its indent is what's left without each leading `#` and one space after it. So a cut named `#A1 rib` is refused, and can be written `rib #A1`.
 - Lines end with LF or CR LF. A lone CR in the middle of a line of the specification is a mistake, even in a comment, and so is a vertical tab, a form feed or a Unicode line break.
 - A mistake in indentation, in a line's ending or in the structure of the CSV, is reported alone. Other mistakes in a file are reported together. The prices aren't read until the specification is right.

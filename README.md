@@ -79,6 +79,7 @@ A piece's value is after labor. A margin is the chosen method's lead over the ru
 - A method's **shares** are percentages of that piece, with up to 4 decimals, and have to total exactly 100%.
 - A share with methods under it is a **piece**, and is divided by one of them. If it may also be sold whole, give it a method for that.
 - `trim GRADE` goes to that grade's pool. `waste`, with or without a description, has no value. Any other share is a **product**.
+- A **comment** hides only its own line, so to leave out a cut or a piece, comment out its methods too. A comment such as `# rib: 5 kg` or `# eye: 20%` is a mistake if the next line is a method that's indented further. If it's only a note, line it up with the method.
 
 ## The prices
 
@@ -115,6 +116,7 @@ The proofs are about runs that finish, so they don't rule out running out of mem
 ### Only tested
 
 - Splitting the specification into lines, telling which are comments, and nesting them by their indents.
+- Refusing a method whose cut or piece is commented out.
 - Reading a line's name and numbers, and telling products, trimmings and waste apart by their names.
 - Reading the price list, and matching names whatever their case and spacing.
 - Which shares get the spare grams.

@@ -122,12 +122,32 @@ fn read_piece(node: Node, name: Name, edit problems: List<Problem>) -> Piece? {
       complain(edit problems, child, "\"{name.text}\" already has a method \"{method_name.text}\"")
     }
 
+    if child.hidden_parents.last_where(comment => has_amount(comment.value)) is some(comment) {
+      problems.push(Problem { line: comment.line, message: hidden_piece_message(child) })
+    }
+
     if read_method(child, method_name, edit problems) is some(method) { methods.push(method) }
   }
 
   if methods.size != node.children.size { return none }
 
   Piece { name, methods }
+}
+
+const number_chars = ascii_set("0123456789.,+- ")
+
+// Says that a comment's value looks like a cut's or a share's. It needn't be a valid one, since a
+// line may be commented out as "rib: 0 kg" or "sold out: rib: 5 kg today".
+fn has_amount(value: Str) -> Bool {
+  value.lower_ascii().split(':').any(part => {
+    unit = part.trim_start_chars(number_chars)
+    unit.starts_with("kg") or unit.starts_with("%")
+  })
+}
+
+fn hidden_piece_message(method: Node) -> Text {
+  "this comment reads as a cut or a piece, but the method on line {method.line} isn't commented "
+    + "out with it"
 }
 
 fn read_method(node: Node, name: Name, edit problems: List<Problem>) -> Method? {

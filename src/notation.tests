@@ -75,6 +75,36 @@ test "two methods for one piece can't share a name" {
     == [`4: "loin" already has a method "A"`]
 }
 
+// A cut with two methods, and a comment on line 4, between them.
+fn between_methods(comment: Str) -> Text {
+  with_shares(["a: 100%"]) + "{comment}\n  method b: labor 0\n    b: 100%"
+}
+
+test "a comment that could be the next method's cut is refused, even if it's been reworded" {
+  comment = each("#rib: 5KG", "# rib: 0 kg", "# rib: 5,5 kg today", "# sold out: rib: 5 kg")
+  expect complaints(between_methods(comment)) == [
+    "4: this comment reads as a cut or a piece, but the method on line 5 isn't commented out with it",
+  ]
+}
+
+test "a product isn't divided by the methods of a piece that's commented out" {
+  lines: List<Str> = ["a: 100%", "# b: 26%", "", "  # why", "  method c: labor 0", "    d: 100%"]
+  expect complaints(with_shares(lines)) == [
+    "4: this comment reads as a cut or a piece, but the method on line 7 isn't commented out with it",
+  ]
+}
+
+test "other comments may stand above a method" {
+  comment = each(
+    "# new in 2027",
+    "# checked: 2027-01-07",
+    "# method c: labor 0.20/kg # was: 5%",
+    "  # usual weight: 5 kg",
+    "#    waste: 5%",
+  )
+  expect complaints(between_methods(comment)).is_empty()
+}
+
 test "a weight is a positive number of whole grams" {
   expect parse_weight("0.001kg") == 0.001
   expect parse_weight(each("", "12", "12 lb", "0 kg", "-1 kg", "1.0005 kg", "1e30 kg")) is none

@@ -3,9 +3,19 @@
 import unicode
 import ./problems { Problem }
 
-pub data Node { line: Int, label: Text, value: Text, children: List<Node> }
+pub data Node {
+  line: Int,
+  label: Text,
+  value: Text,
+  children: List<Node>,
+  // The comments just above this line that it would be under, if their marks were taken off.
+  hidden_parents: List<Comment> = [],
+}
 
-type Line { number: Int, indent: Size, content: Str }
+// A comment, read as if its marks were taken off.
+pub data Comment { line: Int, indent: Size, value: Text }
+
+type Line { number: Int, indent: Size, content: Str, hidden_parents: List<Comment> }
 
 // Fails with the first line whose indentation or ending is unclear, since that changes what later
 // lines mean.
@@ -24,9 +34,9 @@ spec fn line_numbers(nodes: [Node]) -> [Int] {
   nodes.flat_map(node => [node.line] + line_numbers(node.children))
 }
 
-// Leaves out blank lines and comments.
+// Leaves out blank lines, and keeps a comment only as a hidden parent of the next line.
 fn content_lines(text: Str) -> List<Line> {
-  var lines = List<Line>()
+  var lines = List<Line>(), comments = List<Comment>()
   for index, line in text.trim_prefix("\u{feff}").lines() {
     number = index + 1
     content = unicode.trim(line)
@@ -34,14 +44,20 @@ fn content_lines(text: Str) -> List<Line> {
       fail Problem { line: number, message: "end each line with LF or CR LF" }
     }
 
-    if content.is_empty() or is_comment(content) { continue }
+    if content.is_empty() { continue }
+    if is_comment(content) {
+      comments.push(read_comment(number, line))
+      continue
+    }
 
     indent = line.skip(0, " ")
     if not line[indent..].starts_with(content) {
       fail Problem { line: number, message: "indent with plain spaces, and not with tabs" }
     }
 
-    lines.push(Line { number, indent, content })
+    hidden_parents = comments.filter(comment => comment.indent < indent)
+    comments.clear()
+    lines.push(Line { number, indent, content, hidden_parents })
   }
 
   lines
@@ -52,9 +68,18 @@ fn is_line_break(char: Char) -> Bool {
   char is '\r' | '\u{b}' | '\u{c}' | '\u{85}' | '\u{2028}' | '\u{2029}'
 }
 
-// "#109 rib" is a name. If its line were skipped, its methods would pass to the cut above it.
+// "#109 rib" is a name.
 fn is_comment(content: Str) -> Bool {
   content.starts_with("#") and not (content.get(1) is some(next) and next.is_digit())
+}
+
+const spaces_and_marks = ascii_set(" #")
+
+// A mark is a # and the space after it, if there is one.
+fn read_comment(number: Int, line: Str) -> Comment {
+  margin = line[..line.skip(0, spaces_and_marks)]
+  indent = margin.replace("# ", "").replace("#", "").size
+  Comment { line: number, indent, value: value_of(line) }
 }
 
 // Reads sibling lines and all that's under them, until a line that's no deeper than their parent.
@@ -84,9 +109,20 @@ fn read_block(lines: [Line], edit at: Int, indent: Int, parent_indent: Int) -> L
   nodes
 }
 
-// A comment can only follow the colon, since names such as "rib #109" are common in the trade.
 fn Line.to_node(self, take children: List<Node>) -> Node {
-  (label, rest) = @content.cut(':')
+  (label, _) = @content.cut(':')
+  Node {
+    line: @number,
+    label: unicode.trim(label),
+    value: value_of(@content),
+    children,
+    hidden_parents: @hidden_parents,
+  }
+}
+
+// A comment can only follow the colon, since names such as "rib #109" are common in the trade.
+fn value_of(line: Str) -> Str {
+  (_, rest) = line.cut(':')
   (value, _) = (rest else "").cut('#')
-  Node { line: @number, label: unicode.trim(label), value: unicode.trim(value), children }
+  unicode.trim(value)
 }

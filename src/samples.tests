@@ -133,8 +133,12 @@ fn File.add_recipes(edit self, edit rng: Rng, recipes: [Recipe], piece_indent: I
 
 fn File.add_entry(edit self, edit rng: Rng, indent: Int, label: Str, value: Str) {
   if rng.chance(0.2) {
-    filler = " ".repeat(rng.below(9)) + pick(edit rng, ["", "\t", "#", "# shin: 5%"])
-    @add_line(edit rng, filler)
+    filler = pick(edit rng, ["", "\t", "#", "# shin: see below", "# shin: 5%"])
+
+    // To the left of a method, this one would read as the method's piece, and be refused.
+    is_like_piece = filler.ends_with("%") and label.lower_ascii().starts_with("method ")
+    least_indent = if is_like_piece { indent } else { 0 }
+    @add_line(edit rng, " ".repeat(least_indent + rng.below(9)) + filler)
   }
 
   colon = pick(edit rng, [": ", ":", " :  "])
