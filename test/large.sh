@@ -30,6 +30,10 @@ code=0
 outcome="$code $(grep -c 'no price for' err) $(grep -c 'NOT PLANNED' out)"
 [ "$outcome" = '3 50001 50000' ] || { echo "with no prices, got '$outcome'"; exit 1; }
 
+# A reader that stops early ends the run quietly, as it does other commands.
+{ "$PROGRAM" plan many.cuts prices.csv 2> err || echo $? > code; } | head -n 1 > out
+[ "$(cat code err)" = 141 ] || { echo "with a closed pipe, got '$(cat code err)'"; exit 1; }
+
 # One cut has 50,000 methods, and the last takes the least labor.
 awk 'BEGIN {
   print "cut: 10 kg"

@@ -29,6 +29,14 @@ grep -v knuckle "$examples/prices.csv" > partial.csv
 expect_exit 3 "$PROGRAM" plan "$examples/hindquarter.cuts" partial.csv
 expect_text err 'hindquarter.cuts:31: no price for "knuckle"'
 
+# A plan that's lost mustn't pass for one that only lacks a price.
+to_full_disk() { "$@" > /dev/full; }
+expect_exit 101 to_full_disk "$PROGRAM" plan "$examples/hindquarter.cuts" partial.csv
+expect_text err 'no price for "knuckle"'
+expect_text err "cutplan: the output couldn't be written"
+expect_exit 101 to_full_disk "$PROGRAM" plan "$examples/hindquarter.cuts" "$examples/prices.csv"
+expect_exit 101 to_full_disk "$PROGRAM" check "$examples/hindquarter.cuts"
+
 sed 's/knuckle: 16%/knuckle: 15%/' "$examples/hindquarter.cuts" > short.cuts
 expect_exit 1 "$PROGRAM" check short.cuts
 expect_text err 'short.cuts:28: the shares of method "seamed" total 99%, which is 1% short'
