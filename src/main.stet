@@ -91,6 +91,12 @@ fn print_unpriced(file: cli.File, products: [Product]) {
 }
 
 fn run(command: Command) -> Exit {
+  // A command only gets to its own exit code if all of its output was written. A print that's
+  // lost doesn't fail, so there are none.
+  claim succeeds == (io.write_stdout returned _)
+  claim io.write_stdout.calls.size <= 1
+  claim Console.print never called
+
   match command {
     :plan(spec_file, prices_file) => print_plan(spec_file, prices_file)
     :check(spec_file) => {
