@@ -56,7 +56,8 @@ A piece's value is after labor. A margin is the chosen method's lead over the ru
 | 1 | A file has mistakes. They're listed by line, and no plan is printed. |
 | 2 | The command line is wrong, or a file can't be read as UTF-8 text. |
 | 3 | A product has no price. It's listed, and only the large cuts that don't need it are planned. |
-| 101 | The output couldn't be written. |
+| 101 | The output couldn't be written, whether or not a price is missing. |
+| 141 | The output went to a pipe that was closed, as by `head`. |
 
 ## The specification
 
@@ -102,7 +103,7 @@ Planning, for any tree of methods and any prices once they've been read:
 
 Missing prices:
 - A large cut gets a plan exactly when all the products of all its methods have prices.
-- Once both files are accepted, `plan` writes one message for each name that lacks a price, under any cut, and none for any other name. The exit code is 3 exactly when there is such a name.
+- Once both files are accepted, `plan` writes one message for each name that lacks a price, under any cut, and none for any other name. If the plan is written out, the exit code is 3 exactly when there is such a name. If writing it fails, the code isn't 3.
 
 The summary, over all the planned cuts:
 - Each pool weighs what the chosen methods yield under its name, and is worth that weight at its listed price.

@@ -16,20 +16,30 @@ type Command =
 
 Command is cli.Cli
 
-table Exit   | code: u8 {
-  done       | 0
-  bad_input  | 1
-  unreadable | 2  // A wrong command line has this code too.
-  unpriced   | 3
+table Exit    | code: u8 {
+  done        | 0
+  bad_input   | 1
+  unreadable  | 2  // A wrong command line has this code too.
+  unpriced    | 3
+  unwritten   | 101
+  closed_pipe | 141
 }
 
-// The run can't go on, and the reason has been printed.
+// The run can't go on, and any message about it has been printed.
 type Stopped { exit: Exit }
 
 fn read_text(file: cli.File) -> Text {
   io.read_text(file.path()) catch e {
     Log.line("cutplan: {e}")
     fail Stopped { exit: :unreadable }
+  }
+}
+
+fn write_output(text: Str) {
+  io.write_stdout(text) catch e {
+    if e.reason is :closed { fail Stopped { exit: :closed_pipe } }
+    Log.line("cutplan: the output couldn't be written: {e}")
+    fail Stopped { exit: :unwritten }
   }
 }
 
@@ -62,22 +72,26 @@ fn read_prices(file: cli.File) -> Prices {
 }
 
 fn print_plan(spec_file: cli.File, prices_file: cli.File) -> Exit {
-  // Each missing price is printed once, and the run is done only if there are none.
+  // Each missing price is printed once, and before the plan, which may not get written.
   claim print_unpriced.calls.size <= 1
-  claim if succeeds {
+  claim before write_output(_) {
     any read_cuts(_) returned cuts {
       any read_prices(_) returned price_list {
-        any print_unpriced(_, listed) returned _ {
-          lists_unpriced(listed, cuts, price_list)
-            and result == if listed.is_empty() { Exit.done } else { Exit.unpriced }
-        }
+        any print_unpriced(_, listed) returned _ { lists_unpriced(listed, cuts, price_list) }
       }
+    }
+  }
+
+  // The run is done only if there are none.
+  claim if succeeds {
+    write_output returned _ and any print_unpriced(_, listed) returned _ {
+      result == if listed.is_empty() { Exit.done } else { Exit.unpriced }
     }
   }
 
   today = plan_day(read_cuts(spec_file), read_prices(prices_file))
   print_unpriced(spec_file, today.unpriced)
-  Console.print(report.render(today).trim_end())
+  write_output(report.render(today))
   if today.unpriced.is_empty() { :done } else { :unpriced }
 }
 
@@ -101,7 +115,7 @@ fn run(command: Command) -> Exit {
     :plan(spec_file, prices_file) => print_plan(spec_file, prices_file)
     :check(spec_file) => {
       _ = read_cuts(spec_file)
-      Console.print("Every method's yields add up.")
+      write_output("Every method's yields add up.\n")
       :done
     }
   }
