@@ -20,9 +20,9 @@ type Line { number: Int, indent: Size, content: Str, hidden_parents: List<Commen
 // Fails with the first line whose indentation or ending is unclear, since that changes what later
 // lines mean.
 pub fn parse(text: Str) -> List<Node> {
-  // No line is lost or repeated on its way into the tree.
+  // No line is lost or repeated on its way into the tree, and each keeps its own label and value.
   claim if succeeds {
-    line_numbers(result) == content_lines(text).map(line => line.number)
+    entries(result) == content_lines(text).map(line => line.entry())
   }
 
   lines = content_lines(text)
@@ -30,9 +30,11 @@ pub fn parse(text: Str) -> List<Node> {
   read_block(lines, edit at, indent: 0, parent_indent: -1)
 }
 
-spec fn line_numbers(nodes: [Node]) -> [Int] {
-  nodes.flat_map(node => [node.line] + line_numbers(node.children))
+spec fn entries(nodes: [Node]) -> [(Int, Text, Text)] {
+  nodes.flat_map(node => [(node.line, node.label, node.value)] + entries(node.children))
 }
+
+spec fn Line.entry(self) -> (Int, Text, Text) { (@number, label_of(@content), value_of(@content)) }
 
 // Leaves out blank lines, and keeps a comment only as a hidden parent of the next line.
 fn content_lines(text: Str) -> List<Line> {
@@ -88,7 +90,7 @@ fn read_block(lines: [Line], edit at: Int, indent: Int, parent_indent: Int) -> L
   claim if succeeds {
     old at <= at <= lines.size
       and (at == lines.size or lines[at].indent <= parent_indent)
-      and line_numbers(result) == lines[old at..at].map(line => line.number)
+      and entries(result) == lines[old at..at].map(line => line.entry())
   }
 
   var nodes = List<Node>()
@@ -110,15 +112,16 @@ fn read_block(lines: [Line], edit at: Int, indent: Int, parent_indent: Int) -> L
 }
 
 fn Line.to_node(self, take children: List<Node>) -> Node {
-  (label, _) = @content.cut(':')
   Node {
     line: @number,
-    label: unicode.trim(label),
+    label: label_of(@content),
     value: value_of(@content),
     children,
     hidden_parents: @hidden_parents,
   }
 }
+
+fn label_of(line: Str) -> Str { unicode.trim(line.cut(':').0) }
 
 // A comment can only follow the colon, since names such as "rib #109" are common in the trade.
 fn value_of(line: Str) -> Str {
