@@ -110,18 +110,18 @@ The summary, over all the planned cuts:
 - Each pool is listed once, and PRODUCTS and TRIM POOLS are each the sum of their pools.
 - WASTE is the chosen methods' waste, and LABOR is their labor.
 - TOTAL is the weight of the planned cuts, and the sum of their values. It has a note exactly when a cut was left out.
-- Money is rounded to the nearest cent, with half a cent going away from zero.
+- Rounding money gives the nearest cent, with half a cent going away from zero. That the printed amounts go through it is only tested.
 
-The proofs are about runs that finish, so they don't rule out running out of memory or stack. They follow WASTE, LABOR and TOTAL as far as the table's cells, and the other figures as far as the plan and the summary that the table is made from.
+The proofs are about runs that finish, so they don't rule out running out of memory or stack. They follow WASTE, LABOR and TOTAL as far as the amounts that their rows are written from, and the other figures as far as the plan and the summary that the table is made from.
 
 ### Only tested
 
 - Splitting the specification into lines, telling which are comments, and nesting them by their indents.
 - Refusing a method whose cut or piece is commented out.
 - Reading a line's name and numbers, and telling products, trimmings and waste apart by their names.
-- Reading the price list, and matching names whatever their case and spacing.
+- Reading the price list, so that a blank price is missing and not 0, and matching names whatever their case and spacing.
 - Which shares get the spare grams.
 - The messages' wording, the line at which a missing price is reported, and the other exit codes.
-- Writing numbers as text, the table's other cells, and laying it out and printing it.
+- Writing numbers as text, the minus sign on labor, the table's other cells, and laying it out and printing it.
 
-The tests draw specifications of up to three large cuts, with weights to the gram, names typed in several ways and some prices left out. They compare all that the command prints, apart from the padding of its columns, with a model that tries every combination of methods. They also check that a drawn specification reads back as it was written, and that a damaged one is either refused or keeps every line at its depth. Scripts run the built program on 50,000 cuts and on 1,000 levels of nesting.
+The tests draw specifications of up to three large cuts, with weights to the gram, names typed in several ways and some prices left out. They compare all that the command prints, apart from the padding of its columns, with a model that tries every combination of methods. They also check that a drawn specification reads back as it was written, and that a damaged one is either refused or keeps every line at its depth. They comment out each piece in turn, which has to be refused, and each whole cut and method, which has to be the same as deleting it. Scripts run the built program on 50,000 cuts and on 1,000 levels of nesting, and with a full disk and a closed pipe.
