@@ -147,3 +147,93 @@ test "with no cut planned, there's no total to mistake for zero" with scenarios 
     expect not result.stdout.contains("TOTAL")
   })
 }
+
+// Bone-in is worth 51.00. Boneless is worth 52.00, or 50.00 with a fee of 0.50/kg for the bone.
+fn plan_shank(bone_name: Str, price_rows: Str) -> CommandResult {
+  write_file(
+    "spec",
+    """
+      shank: 10 kg
+        method boneless: labor 2
+          shin: 60%
+          {bone_name}: 40%
+        method bone-in: labor 1
+          osso buco: 100%
+      """,
+  )
+  write_file("prices", "product,price\n{price_rows}")
+  run_command("plan spec prices")
+}
+
+fn waste_complaint(line: Int, name: Str) -> Text {
+  "prices:{line}: \"{name}\" is waste, which has no value; to price it, name it as a product in "
+    + "both files\n"
+}
+
+test "a price for waste is refused, and not left out of the plan" with scenarios {
+  with_tool(() => {
+    expect plan_shank("waste bone", "shin,9\nosso buco,5.20\nwaste bone,-0.50\n")
+      == CommandResult { exit_code: 1, stderr: waste_complaint(4, "waste bone") }
+  })
+}
+
+test "a price for waste is refused even if no share has its name" with scenarios {
+  with_tool(() => {
+    expect plan_shank("waste bone", "waste,-0.10\nshin,9\n")
+      == CommandResult { exit_code: 1, stderr: waste_complaint(2, "waste") }
+    expect plan_shank("waste bone", "shin,nine\nosso buco,5.20\nWASTE  Fat,0.0001\n")
+      == CommandResult {
+        exit_code: 1,
+        stderr: "prices:2: expected a price with up to 4 decimals, as in 12.50\n"
+          + waste_complaint(4, "WASTE Fat"),
+      }
+  })
+}
+
+test "a disposal fee counts once the share is named as a product" with scenarios {
+  with_tool(() => {
+    expect plan_shank("bone", "shin,9\nosso buco,5.20\nbone,-0.50\n") == CommandResult {
+      stdout: """
+        CUTTING INSTRUCTIONS      kg  per kg  value  margin
+
+        shank                 10.000          51.00
+          method bone-in                             1.00 over boneless
+            osso buco         10.000    5.20  52.00
+            labor                             -1.00
+
+        PRODUCTS              10.000          52.00
+          osso buco           10.000    5.20  52.00
+
+        WASTE                  0.000
+        LABOR                                 -1.00
+        TOTAL                 10.000          51.00
+
+        """,
+    }
+  })
+}
+
+test "waste may be listed at 0 or with a blank price" with scenarios {
+  with_tool(() => {
+    rows = "shin,9\nosso buco,5.20\nwaste bone,0.00\nwaste fat,\nwastewater credit,1.25\n"
+    expect plan_shank("waste bone", rows) == CommandResult {
+      stdout: """
+        CUTTING INSTRUCTIONS      kg  per kg  value  margin
+
+        shank                 10.000          52.00
+          method boneless                            1.00 over bone-in
+            shin               6.000    9.00  54.00
+            waste bone         4.000
+            labor                             -2.00
+
+        PRODUCTS               6.000          54.00
+          shin                 6.000    9.00  54.00
+
+        WASTE                  4.000
+        LABOR                                 -2.00
+        TOTAL                 10.000          52.00
+
+        """,
+    }
+  })
+}
