@@ -1,5 +1,6 @@
 // These tests run the real main on a simulated machine.
 import server/scenarios { CommandResult, run_command, write_file }
+import ./samples
 
 const example_spec: [u8] = embed "../examples/hindquarter.cuts"
 const example_prices: [u8] = embed "../examples/prices.csv"
@@ -234,6 +235,26 @@ test "waste may be listed at 0 or with a blank price" with scenarios {
         TOTAL                 10.000          52.00
 
         """,
+    }
+  })
+}
+
+// Names are built from these, so that some are waste and some only look like it.
+const name_starts: List<Text> = ["waste", "WASTE", " wAsTe", "wa\u{17f}te", "trim waste", "bone"]
+const name_ends: List<Text> = ["", " ", " bone", "\tfat", "\u{a0} fat", "d", "-bone", "water fee"]
+
+// This doesn't say which names are waste, so it fails if the two files' readers disagree.
+test "a share's price is either refused or counted" (units: i32) with scenarios {
+  name = name_starts[each(0..name_starts.size)] + name_ends[each(0..name_ends.size)]
+  with_tool(() => {
+    write_file("spec", "shank: 100 kg\n method m: labor 0\n  {name.trim()}: 100%")
+    write_file("prices", "product,price\n{name},{samples.decimal(units, 4)}")
+    result = run_command("plan spec prices")
+    if result.exit_code == 1 and units != 0 {
+      expect result.stdout == "" and result.stderr.starts_with("prices:2: ")
+    } else {
+      total = samples.decimal(units, 2).with_commas()
+      expect result.exit_code == 0 and result.stdout.ends_with(" {total}\n")
     }
   })
 }

@@ -209,9 +209,14 @@ fn random_prices(edit rng: Rng, numbers: Numbers, left_out: Int) -> Prices {
   prices
 }
 
-// A price that's left out has either a blank cell or no row.
+// A price that's left out has either a blank cell or no row. Waste may be listed without a value.
 fn price_list(edit rng: Rng, prices: Prices) -> Text {
-  var rows: List<Text> = ["never sold,1\n"]
+  var rows: List<Text> = ["never sold,1\n", "wastewater credit,1.25\n"]
+  for name in ["waste", "WASTE bone", "waste fat"] {
+    price = samples.pick(edit rng, ["", " ", "0", "0.0000", "-0"])
+    if rng.chance(0.5) { rows.push("{name},{price}\n") }
+  }
+
   for good, names in goods {
     name = samples.pick(edit rng, names)
     if prices.get(good) is some(price) {

@@ -11,6 +11,15 @@ pub type Prices = Map<Text, Rate>
 type Row { line: Int, product: Name, price: Text }
 
 pub fn parse(text: Str) -> Prices {
+  // A plan values waste at nothing, so no list is accepted that says otherwise.
+  claim if succeeds {
+    read_rows(text) returns rows and every row in rows {
+      if row.product.after("waste") is not none {
+        row.price.is_empty() or Rate.read(row.price) == 0
+      }
+    }
+  }
+
   var prices = Prices(), first_lines = Map<Text, Int>(), problems = List<Problem>()
   for row in read_rows(text) {
     if row.product.is_empty() {
