@@ -6,7 +6,6 @@
 - **Is labor charged by the piece or by weight?** A method may give either, or both.
 - **Does a pool of trimmings change what they're worth?** No. Each grade has one price per kilogram however large its pool is, and grades aren't blended.
 - **What if a share isn't a whole number of grams?** It's moved by less than a gram, so that the method's weights still total exactly. Methods are compared on those weights, which are the ones that are printed.
-- **Should a price for waste count?** No. A share whose name starts with `waste` is worth nothing, and a row such as `waste fat,0.80` in the price list is ignored without a word. Make it a product if it's sold or costs a fee. The row could be refused instead.
 - **Does a piece that weighs nothing cost labor?** Yes. A share of 0% with methods under it is charged the chosen method's labor for the piece, which can change the choice above it. It could be skipped instead.
 - **May the price list have other columns?** Yes, and they're ignored. So under `product,price,note`, the row `rib,12,50` is a price of 12 with the note 50, though 12,50 may have been meant. Refusing other columns would rule that out.
 
@@ -20,6 +19,7 @@
 7. A method is only offered for the piece that it was written under.
 8. The summary adds up the planned cuts and nothing else, and says so if any cut is left out.
 9. A run whose output was lost or cut short never exits with 0 or 3.
+10. A price that's listed for waste never goes unused without a word, unless it's 0.
 
 ## Other rules
 - Of methods with equal value, the one that's listed first is chosen. The same goes for the runner-up.
@@ -28,7 +28,8 @@
 - Spare grams go to the shares that lost most by rounding down, and to the earlier of two that lost the same.
 - A product needs a price even if its share is 0%. A missing price is reported once, at the first line that needs it.
 - A pool is shown under its name as it's first typed in the printed instructions.
-- A price for a name that no method sells is ignored.
+- A price for a name that no method sells is ignored, unless it's a waste name.
+- A waste row that repeats a name, or whose price can't be read, is reported only for that.
 - A product can't be in the price list twice, and two methods of one piece can't share a name. Large cuts and shares can.
 - A large cut needs a method and a weight above 0, with up to 3 decimals. Prices and labor have up to 4, and labor can't be negative.
 - A name can't contain a colon. It can contain `#`, and a line that starts with `#` and a digit is a name and not a comment.

@@ -86,6 +86,8 @@ A piece's value is after labor. A margin is the chosen method's lead over the ru
 
 The price list is CSV with the columns `product` and `price`, which is per kilogram, as in [examples/prices.csv](examples/prices.csv). Price trimmings as `trim 80CL`. Names match whatever their case and spacing. A blank price is a missing one, so write 0 for a product that really is worthless, or a negative price for one that costs money to dispose of.
 
+Waste has no value, so it's a mistake to give any price but 0 or a blank to a name whose first word is `waste`, even if no share has that name. If it's sold or costs a fee, name it as a product in both files, such as `bone` in place of `waste bone`.
+
 ## How sure is it?
 
 ### Proved

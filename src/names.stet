@@ -15,6 +15,8 @@ pub fn Name.after(self, keyword: Str) -> Name? {
   if first.lower_ascii() == keyword { Name(rest else "") } else { none }
 }
 
+pub fn Name.is_waste(self) -> Bool { @after("waste") is not none }
+
 pub fn Name.is_empty(self) -> Bool { @text.is_empty() }
 
 expect Name(" Flat \t Iron ").text == "Flat Iron"

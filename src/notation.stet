@@ -216,7 +216,7 @@ fn read_output(node: Node, edit problems: List<Problem>) -> Output? {
   claim if result is some(output) { is_output_of(output, node) }
 
   name = Name(node.label)
-  is_waste = name.after("waste") is not none
+  is_waste = name.is_waste()
   grade = name.after("trim")
   is_divided = not node.children.is_empty()
   if name.is_empty() {

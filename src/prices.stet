@@ -31,7 +31,11 @@ pub fn parse(text: Str) -> Prices {
     if first_line != row.line {
       problems.push(row.problem("\"{row.product.text}\" is already on line {first_line}"))
     } else if Rate.read(row.price) is some(price) {
-      prices[row.product.key] = price
+      if row.product.is_waste() and price != 0 {
+        problems.push(row.problem(priced_waste_message(row.product)))
+      } else {
+        prices[row.product.key] = price
+      }
     } else if not row.price.is_empty() {  // A blank cell leaves the product without a price.
       problems.push(row.problem("expected a price with up to 4 decimals, as in 12.50"))
     }
@@ -43,6 +47,10 @@ pub fn parse(text: Str) -> Prices {
 }
 
 fn Row.problem(self, message: Str) -> Problem { Problem { line: @line, message } }
+
+fn priced_waste_message(name: Name) -> Text {
+  "\"{name.text}\" is waste, which has no value; to price it, name it as a product in both files"
+}
 
 fn read_rows(text: Str) -> List<Row> {
   var rows = List<Row>()

@@ -26,6 +26,29 @@ test "every bad row is reported" {
   ]
 }
 
+fn waste_complaint(line: Int, name: Str) -> Text {
+  "{line}: \"{name}\" is waste, which has no value; to price it, name it as a product in both files"
+}
+
+test "a name is waste by its first word, in any case" {
+  price = each("-0.50", "0.0001", "12")
+  expect complaints("product,price\nwaste,{price}\n WASTE \u{a0}Fat,{price}")
+    == [waste_complaint(2, "waste"), waste_complaint(3, "WASTE Fat")]
+  name = each("wastewater credit", "waste-bone", "bone waste", "trim waste")
+  expect parse("product,price\n{name},{price}").get(name) == Rate.read(price)
+}
+
+test "a waste row that's repeated or unreadable gets only that message" {
+  rows = "waste,1\nWaste,2\nwaste fat,0\nwaste fat,3\nwaste bone,n/a\nwaste skin,0.00001"
+  expect complaints("product,price\n{rows}") == [
+    waste_complaint(2, "waste"),
+    `3: "Waste" is already on line 2`,
+    `5: "waste fat" is already on line 4`,
+    "6: expected a price with up to 4 decimals, as in 12.50",
+    "7: expected a price with up to 4 decimals, as in 12.50",
+  ]
+}
+
 test "a decimal comma isn't taken for a smaller price" {
   expect complaints("product,price\nrib,12,50") == ["2: expected 2 cells, as in the header"]
   expect complaints("product,price\nrib,\"12,50\"")
