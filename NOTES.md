@@ -1,13 +1,7 @@
 # Notes
 
 ## Open questions about the spec
-- **How much does a missing price hold up?** A method with an unpriced product might be the best one, so nothing can be chosen for its piece, or for any piece above it. That whole large cut is left unplanned, and the other large cuts are planned as usual.
-- **May a piece be sold whole without a method that says so?** No. If its price alone made that an alternative, a price left off the list would drop the alternative without a word.
-- **Is labor charged by the piece or by weight?** A method may give either, or both.
-- **Does a pool of trimmings change what they're worth?** No. Each grade has one price per kilogram however large its pool is, and grades aren't blended.
-- **What if a share isn't a whole number of grams?** It's moved by less than a gram, so that the method's weights still total exactly. Methods are compared on those weights, which are the ones that are printed.
-- **Does a piece that weighs nothing cost labor?** Yes. A share of 0% with methods under it is charged the chosen method's labor for the piece, which can change the choice above it. It could be skipped instead.
-- **May the price list have other columns?** Yes, and they're ignored. So under `product,price,note`, the row `rib,12,50` is a price of 12 with the note 50, though 12,50 may have been meant. Refusing other columns would rule that out.
+None.
 
 ## Rules that must always hold
 1. A method's products and stated waste total exactly its starting weight.
@@ -36,3 +30,12 @@
 - A comment reads as a cut or a piece if a colon in it is followed by a number of `kg` or `%`. Its indent is what's left without each leading `#` and one space after it. So a cut named `#A1 rib` is refused, and can be written `rib #A1`.
 - Lines end with LF or CR LF. A lone CR in the middle of a line of the specification is a mistake, even in a comment, and so is a vertical tab, a form feed or a Unicode line break.
 - A mistake in indentation, in a line's ending or in the structure of the CSV, is reported alone. Other mistakes in a file are reported together. The prices aren't read until the specification is right.
+
+The owner has settled these:
+- A missing price holds up its whole large cut, since the method that needs it might be the best one. The other large cuts are planned as usual.
+- Selling a piece whole needs a method. Its price alone doesn't make that an alternative.
+- Labor is by the piece, by weight or both.
+- A grade has one price, however large its pool is, and grades aren't blended.
+- Methods are compared on whole grams, which are the weights that are printed.
+- A piece of 0% is charged its labor, which can change the choice above it.
+- Other columns in the price list are ignored.

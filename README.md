@@ -88,6 +88,8 @@ The price list is CSV with the columns `product` and `price`, which is per kilog
 
 Waste has no value, so it's a mistake to give any price but 0 or a blank to a name whose first word is `waste`, even if no share has that name. If it's sold or costs a fee, name it as a product in both files, such as `bone` in place of `waste bone`.
 
+Other columns are ignored, so a decimal comma can pass for a shorter price. Under `product,price,note`, the row `rib,12,50` is a price of 12 with the note 50, and `waste bone,-0,50` is a price of 0. Neither gets a message. Write prices with a decimal point.
+
 ## How sure is it?
 
 ### Proved

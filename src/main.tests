@@ -129,6 +129,43 @@ test "a tie is told apart from a lead that's too small to print" with scenarios 
   })
 }
 
+test "a piece of 0% is charged its labor, and other price columns are ignored" with scenarios {
+  with_tool(() => {
+    write_file(
+      "spec",
+      """
+        round: 10 kg
+          method seamed: labor 0
+            topside: 100%
+            eye: 0%
+              method steaks: labor 3
+                eye steak: 100%
+          method plain: labor 1
+            topside: 100%
+        """,
+    )
+    write_file("prices", "sku,product,price,note\n101,topside,9.80,fresh\n102,eye steak,14,\n")
+    expect run_command("plan spec prices") == CommandResult {
+      stdout: """
+        CUTTING INSTRUCTIONS      kg  per kg  value  margin
+
+        round                 10.000          97.00
+          method plain                               2.00 over seamed
+            topside           10.000    9.80  98.00
+            labor                             -1.00
+
+        PRODUCTS              10.000          98.00
+          topside             10.000    9.80  98.00
+
+        WASTE                  0.000
+        LABOR                                 -1.00
+        TOTAL                 10.000          97.00
+
+        """,
+    }
+  })
+}
+
 test "no plan is printed from a file with a mistake in it" with scenarios {
   with_tool(() => {
     write_file("prices", "product,price\nx,5\nx,6")

@@ -55,6 +55,11 @@ test "a decimal comma isn't taken for a smaller price" {
     == ["2: expected a price with up to 4 decimals, as in 12.50"]
 }
 
+test "other columns are ignored, even if one holds what followed a decimal comma" {
+  prices = parse("product,price,note\nrib,12,50\nwaste bone,-0,50")
+  expect prices.get("rib") == 12 and prices.get("waste bone") == 0
+}
+
 test "a row with a cell missing is refused" {
   expect complaints("product,price\nrib 12.50") == ["2: expected 2 cells, as in the header"]
 }
