@@ -82,6 +82,13 @@ A piece's value is after labor. A margin is the chosen method's lead over the ru
 - `trim GRADE` goes to that grade's pool. `waste`, with or without a description, has no value. Any other share is a **product**.
 - A **comment** hides only its own line, so to leave out a cut or a piece, comment out its methods too. A comment such as `# rib: 5 kg` or `# eye: 20%` is a mistake if the next line is a method that's indented further. If it's only a note, line it up with the method.
 
+That check doesn't catch a cut's or a piece's hidden first line if:
+- It has no `kg` or `%` amount straight after a colon, as in `# rib`, `# rib 5 kg`, `# rib: about 5 kg` or `# rib: 12 lb`. An amount in a remark, after a later `#`, doesn't count.
+- It's indented as far as its methods, or further. Spaces on both sides of the `#` count, apart from the first one after it.
+- A line that isn't commented out, such as a share of 0%, comes between it and the method.
+
+Its methods then go to the nearest line above that's indented less and isn't a comment. They become alternatives for that cut or piece, or turn that product into a piece and divide it. Unless that makes some other mistake, such as shares that don't total 100%, there's no message, and the plan may tell you to cut the wrong piece by one of them.
+
 ## The prices
 
 The price list is CSV with the columns `product` and `price`, which is per kilogram, as in [examples/prices.csv](examples/prices.csv). Price trimmings as `trim 80CL`. Names match whatever their case and spacing. A blank price is a missing one, so write 0 for a product that really is worthless, or a negative price for one that costs money to dispose of.

@@ -105,6 +105,25 @@ test "other comments may stand above a method" {
   expect complaints(between_methods(comment)).is_empty()
 }
 
+// These are the limits that README.md gives.
+test "a hidden first line that isn't caught leaves its methods to the line above" {
+  hidden = each(
+    "# rib",
+    "# rib 5 kg",
+    "# rib: about 5 kg",
+    "# rib: 12 lb",
+    "# rib: gone # was: 5 kg",
+    "  # rib: 5 kg",
+    "#   rib: 5 kg",
+    "# rib: 5 kg\n    c: 0%",
+  )
+  expect parse(between_methods(hidden))[0].piece.methods.map(method => method.name.text)
+    == ["a", "b"]
+
+  cuts = parse(with_shares(["a: 100%", "# b", "  method c: labor 0", "    d: 100%"]))
+  expect cuts[0].piece.methods[0].shares[0].output is :piece(a) and a.methods[0].name.text == "c"
+}
+
 test "a weight is a positive number of whole grams" {
   expect parse_weight("0.001kg") == 0.001
   expect parse_weight(each("", "12", "12 lb", "0 kg", "-1 kg", "1.0005 kg", "1e30 kg")) is none
