@@ -30,6 +30,13 @@ code=0
 outcome="$code $(grep -c 'no price for' err) $(grep -c 'NOT PLANNED' out)"
 [ "$outcome" = '3 50001 50000' ] || { echo "with no prices, got '$outcome'"; exit 1; }
 
+# Each of 50,000 prices for waste is reported, and there's no plan.
+sed 's/^product /waste /' prices.csv > waste.csv
+code=0
+"$PROGRAM" plan many.cuts waste.csv > out 2> err || code=$?
+outcome="$code $(grep -c 'is waste' err) $(wc -c < out)"
+[ "$outcome" = '1 50000 0' ] || { echo "with prices for waste, got '$outcome'"; exit 1; }
+
 # A reader that stops early ends the run quietly, as it does other commands.
 { "$PROGRAM" plan many.cuts prices.csv 2> err || echo $? > code; } | head -n 1 > out
 [ "$(cat code err)" = 141 ] || { echo "with a closed pipe, got '$(cat code err)'"; exit 1; }
