@@ -106,6 +106,9 @@ Reading the specification:
 - If it's refused, there's at least one problem to report.
 - Every method's shares total 100%.
 
+Reading the price list:
+- If it's accepted, each row that was read with a waste name has a blank price, or one that reads as 0.
+
 Planning, for any tree of methods and any prices once they've been read:
 - A method's weights total exactly the weight of its piece, and each is less than a gram from its share.
 - Every method of every piece is valued, at the listed prices and with its own labor. One is chosen, and none is worth more.
@@ -130,9 +133,10 @@ The proofs are about runs that finish, so they don't rule out running out of mem
 - Splitting the specification into lines, telling which are comments, and nesting them by their indents.
 - Refusing a method whose cut or piece is commented out.
 - Reading a line's name and numbers, and telling products, trimmings and waste apart by their names.
-- Reading the price list, so that a blank price is missing and not 0, and matching names whatever their case and spacing.
+- Splitting the price list into rows and reading their names and numbers, so that a blank price is missing and not 0, and matching names whatever their case and spacing.
+- That a price list with no mistakes is accepted, and that one with a mistake ends the run with no plan.
 - Which shares get the spare grams.
 - The messages' wording, the line at which a missing price is reported, and the other exit codes.
 - Writing numbers as text, the minus sign on labor, the table's other cells, and laying it out and printing it.
 
-The tests draw specifications of up to three large cuts, with weights to the gram, names typed in several ways and some prices left out. They compare all that the command prints, apart from the padding of its columns, with a model that tries every combination of methods. They also check that a drawn specification reads back as it was written, and that a damaged one is either refused or keeps every line at its depth. They comment out each piece in turn, which has to be refused, and each whole cut and method, which has to be the same as deleting it. Scripts run the built program on 50,000 cuts and on 1,000 levels of nesting, and with a full disk and a closed pipe.
+The tests draw specifications of up to three large cuts, with weights to the gram, names typed in several ways and some prices left out. They compare all that the command prints, apart from the padding of its columns, with a model that tries every combination of methods. They also check that a drawn specification reads back as it was written, and that a damaged one is either refused or keeps every line at its depth. They comment out each piece in turn, which has to be refused, and each whole cut and method, which has to be the same as deleting it. They price a share under names that are waste or only look like it, and the price has to be either refused or counted. Scripts run the built program on 50,000 cuts, on 50,000 prices for waste and on 1,000 levels of nesting, and with a full disk and a closed pipe.
