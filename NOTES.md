@@ -5,15 +5,17 @@ None.
 
 ## Rules that must always hold
 1. A method's products and stated waste total exactly its starting weight.
-2. Only one method is chosen for each piece, and it has the highest value after labor.
-3. A product with no price is reported, and never assumed worthless.
-4. A margin is the chosen method's lead over the best of the others.
+2. Only one method is chosen for each piece, and it has the highest value after labor. In `run`, each planned carcass gets the most valuable plan that's still open to it.
+3. A product with no price is reported, and never assumed worthless. `run` reports those under the cuts that its lots name, even under a closed method.
+4. A margin is the chosen method's lead over the best of the others that are open.
 5. Every gram of trimmings in the plan is in the pool for its grade, once.
 6. No cut, method or share that's written is dropped without a word.
 7. A method is only offered for the piece that it was written under.
-8. The summary adds up the planned cuts and nothing else, and says so if any cut is left out.
-9. A run whose output was lost or cut short never exits with 0 or 3.
+8. The summary adds up the planned cuts or carcasses and nothing else, and says so if any is left out.
+9. A run whose output was lost or cut short never exits with 0, 3 or 4.
 10. A price that's listed for waste never goes unused without a word, unless it's 0.
+11. No more carcasses use a method than its limit allows, and the count that's shown is true.
+12. Every carcass on the sheet is in exactly one batch.
 
 ## Other rules
 - Of methods with equal value, the one that's listed first is chosen. The same goes for the runner-up.
@@ -28,8 +30,14 @@ None.
 - A large cut needs a method and a weight above 0, with up to 3 decimals. Prices and labor have up to 4, and labor can't be negative.
 - A name can't contain a colon. It can contain `#`, and a line that starts with `#` and a digit is a name and not a comment.
 - A comment reads as a cut or a piece if a colon in it is followed by a number of `kg` or `%`. Its indent is what's left without each leading `#` and one space after it. So a cut named `#A1 rib` is refused, and can be written `rib #A1`.
-- Lines end with LF or CR LF. A lone CR in the middle of a line of the specification is a mistake, even in a comment, and so is a vertical tab, a form feed or a Unicode line break.
-- A mistake in indentation, in a line's ending or in the structure of the CSV, is reported alone. Other mistakes in a file are reported together. The prices aren't read until the specification is right.
+- Lines end with LF or CR LF. A lone CR in the middle of a line of the specification or the sheet is a mistake, even in a comment, and so is a vertical tab, a form feed or a Unicode line break.
+- A mistake in the specification's indentation or line endings, or in the structure of the CSV, is reported alone. Other mistakes in a file are reported together. The prices aren't read until the specification is right, nor the sheet until both are.
+- Indentation means nothing in a sheet. A comment can follow a lot's or a limit's numbers, and a `#` before them is part of a name.
+- A count may have leading zeros, and the `x` before a weight needs no spaces.
+- A sheet with no lot is reported at line 1, unless it has a `lot` line with a mistake of its own.
+- A limit is shown with its names' case as typed in the sheet, and their spacing tidied.
+- A piece of 0% uses its method's limit like any other, and closes the method above it once it has no open method.
+- A tie goes to the method that's listed first even if that uses up a limit.
 
 The owner has settled these:
 - A missing price holds up its whole large cut, since the method that needs it might be the best one. The other large cuts are planned as usual.
