@@ -10,6 +10,10 @@ pub type Percent = Percentage where 0 <= it <= 100
 // A price or a labor rate, as it's written in a file. A negative price is a disposal fee.
 pub type Rate = Decimal(4)
 
+// How many carcasses a lot may have, and so how many can be cut alike.
+pub const max_carcasses = 1_000_000
+pub type Count = Int where 1 <= it <= max_carcasses
+
 // Money is counted in ten-millionths, so that grams times a Rate is a whole number. That product
 // can outgrow an Int.
 pub data Money { units: big.Integer }
@@ -45,6 +49,12 @@ pub fn Money.minus(self, other: Money) -> Money {
   claim result.exact() == @exact() - other.exact()
 
   Money { units: @units.sub(other.units) }
+}
+
+pub fn Money.times(self, count: Count) -> Money {
+  claim result.exact() == count * @exact()
+
+  Money { units: @units.mul_int(count) }
 }
 
 pub fn Money.exceeds(self, other: Money) -> Bool {

@@ -50,7 +50,7 @@ fn add_up(results: [CutResult], prices: Prices) -> Totals {
   for at, each in results {
     invariant are_totals_of(totals, results[..at], prices)
 
-    if each.outcome is :planned(plan) { totals.add(plan) }
+    if each.outcome is :planned(plan) { totals.add(plan, count: 1) }
   }
 
   totals

@@ -1,5 +1,5 @@
 // Adds up what the chosen methods yield. Each product has one pool, and so does each grade of trim.
-import ./amounts { Money, Rate }
+import ./amounts { Count, Money, Rate }
 import ./names { Name }
 import ./plan { Decision, Portion, portion_sells_at, sells_at, worth }
 import ./prices { Prices }
@@ -71,65 +71,67 @@ pub fn Totals.new(prices: Prices) -> Totals {
   Totals { pools: Map(), waste_grams: 0, labor: Money.zero(), prices: proof_only(prices) }
 }
 
-pub fn Totals.add(edit self, decision: Decision) {
+// Adds `count` pieces that are all cut by this decision.
+pub fn Totals.add(edit self, decision: Decision, count: Count) {
   proved require sells_at(decision, @prices)
 
   claim identical(@prices, old @prices)
   claim every key: Text {
-    @pooled_grams(key) == (old self).pooled_grams(key) + sold_grams(decision, key)
+    @pooled_grams(key) == (old self).pooled_grams(key) + count * sold_grams(decision, key)
   }
 
-  claim @waste_grams == old @waste_grams + discarded_grams(decision)
-  claim @labor.exact() == (old @labor).exact() + labor_cost(decision)
-  claim @all_grams() == (old self).all_grams() + decision.weight.units
-  claim @net_value() == (old self).net_value() + decision.value.exact()
+  claim @waste_grams == old @waste_grams + count * discarded_grams(decision)
+  claim @labor.exact() == (old @labor).exact() + count * labor_cost(decision)
+  claim @all_grams() == (old self).all_grams() + count * decision.weight.units
+  claim @net_value() == (old self).net_value() + count * decision.value.exact()
 
   method = decision.method()
   for at, portion in method.portions {
     invariant every key: Text {
       @pooled_grams(key)
         == (old self).pooled_grams(key)
-          + method.portions[..at].sum(each => portion_sold_grams(each, key))
+          + count * method.portions[..at].sum(each => portion_sold_grams(each, key))
     }
 
     invariant identical(@prices, old @prices)
     invariant @waste_grams
-      == old @waste_grams + method.portions[..at].sum(each => portion_discarded_grams(each))
+      == old @waste_grams + count * method.portions[..at].sum(each => portion_discarded_grams(each))
     invariant @labor.exact()
-      == (old @labor).exact() + method.portions[..at].sum(each => portion_labor_cost(each))
+      == (old @labor).exact() + count * method.portions[..at].sum(each => portion_labor_cost(each))
     invariant @all_grams()
-      == (old self).all_grams() + method.portions[..at].sum(each => each.weight).units
+      == (old self).all_grams() + count * method.portions[..at].sum(each => each.weight).units
     invariant @net_value()
-      == (old self).net_value() + method.portions[..at].sum(each => worth(each))
+      == (old self).net_value() + count * method.portions[..at].sum(each => worth(each))
 
-    @add_portion(portion)
+    @add_portion(portion, count)
   }
 
-  @labor = @labor.plus(method.labor)
+  @labor = @labor.plus(method.labor.times(count))
 }
 
-fn Totals.add_portion(edit self, portion: Portion) {
+fn Totals.add_portion(edit self, portion: Portion, count: Count) {
   proved require portion_sells_at(portion, @prices)
 
   claim identical(@prices, old @prices)
   claim every key: Text {
-    @pooled_grams(key) == (old self).pooled_grams(key) + portion_sold_grams(portion, key)
+    @pooled_grams(key) == (old self).pooled_grams(key) + count * portion_sold_grams(portion, key)
   }
 
-  claim @waste_grams == old @waste_grams + portion_discarded_grams(portion)
-  claim @labor.exact() == (old @labor).exact() + portion_labor_cost(portion)
-  claim @all_grams() == (old self).all_grams() + portion.weight.units
-  claim @net_value() == (old self).net_value() + worth(portion)
+  claim @waste_grams == old @waste_grams + count * portion_discarded_grams(portion)
+  claim @labor.exact() == (old @labor).exact() + count * portion_labor_cost(portion)
+  claim @all_grams() == (old self).all_grams() + count * portion.weight.units
+  claim @net_value() == (old self).net_value() + count * worth(portion)
 
+  grams = i128(portion.weight.units) * count
   match portion.fate {
     :sell(name, price) => {
       edit pool =
         @pools.get_or_insert(name.key, Pool { name, price, grams: 0, value: Money.zero() })
-      pool.grams += portion.weight.units
-      pool.value = pool.value.plus(portion.value())
+      pool.grams += grams
+      pool.value = pool.value.plus(portion.value().times(count))
     }
-    :discard(_) => @waste_grams += portion.weight.units
-    :divide(decision) => @add(decision)
+    :discard(_) => @waste_grams += grams
+    :divide(decision) => @add(decision, count)
   }
 }
 
