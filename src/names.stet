@@ -19,6 +19,13 @@ pub fn Name.is_waste(self) -> Bool { @after("waste") is not none }
 
 pub fn Name.is_empty(self) -> Bool { @text.is_empty() }
 
+// Stands for the methods of one name, under every piece or large cut of one name.
+pub data MethodKey { piece: Text, method: Text }
+
+pub fn MethodKey.new(piece: Name, method: Name) -> MethodKey {
+  MethodKey { piece: piece.key, method: method.key }
+}
+
 expect Name(" Flat \t Iron ").text == "Flat Iron"
 expect Name("ENTRECÔTE  steak").key == Name("entreco\u{302}te\u{a0}steak").key
 expect Name("Trim 80CL").after("trim") == Name("80CL")

@@ -234,7 +234,7 @@ fn read_output(node: Node, edit problems: List<Problem>) -> Output? {
   none
 }
 
-fn parse_weight(text: Str) -> Weight? {
+pub fn parse_weight(text: Str) -> Weight? {
   lower = text.lower_ascii()
   weight = try Kilograms.read((try lower.strip_suffix("kg")).trim())
   if weight > 0 { weight } else { none }

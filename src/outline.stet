@@ -39,13 +39,10 @@ spec fn Line.entry(self) -> (Int, Text, Text) { (@number, label_of(@content), va
 // Leaves out blank lines, and keeps a comment only as a hidden parent of the next line.
 fn content_lines(text: Str) -> List<Line> {
   var lines = List<Line>(), comments = List<Comment>()
-  for index, line in text.trim_prefix("\u{feff}").lines() {
+  for index, line in split_lines(text) {
     number = index + 1
     content = unicode.trim(line)
-    if content.chars.any(is_line_break) {
-      fail Problem { line: number, message: "end each line with LF or CR LF" }
-    }
-
+    check_ending(number, content)
     if content.is_empty() { continue }
     if is_comment(content) {
       comments.push(read_comment(number, line))
@@ -65,13 +62,21 @@ fn content_lines(text: Str) -> List<Line> {
   lines
 }
 
+pub fn split_lines(text: Str) -> List<Str> { text.trim_prefix("\u{feff}").lines() }
+
+pub fn check_ending(line: Int, content: Str) {
+  if content.chars.any(is_line_break) {
+    fail Problem { line, message: "end each line with LF or CR LF" }
+  }
+}
+
 // An editor may show what follows one of these as a line of its own, which a comment would swallow.
 fn is_line_break(char: Char) -> Bool {
   char is '\r' | '\u{b}' | '\u{c}' | '\u{85}' | '\u{2028}' | '\u{2029}'
 }
 
 // "#109 rib" is a name.
-fn is_comment(content: Str) -> Bool {
+pub fn is_comment(content: Str) -> Bool {
   content.starts_with("#") and not (content.get(1) is some(next) and next.is_digit())
 }
 
@@ -121,10 +126,10 @@ fn Line.to_node(self, take children: List<Node>) -> Node {
   }
 }
 
-fn label_of(line: Str) -> Str { unicode.trim(line.cut(':').0) }
+pub fn label_of(line: Str) -> Str { unicode.trim(line.cut(':').0) }
 
 // A comment can only follow the colon, since names such as "rib #109" are common in the trade.
-fn value_of(line: Str) -> Str {
+pub fn value_of(line: Str) -> Str {
   (_, rest) = line.cut(':')
   (value, _) = (rest else "").cut('#')
   unicode.trim(value)
