@@ -73,6 +73,12 @@ spec fn times_named(products: [Product], key: Text) -> Int {
   products.count(product => product.name.key == key)
 }
 
+pub fn list_unpriced(cuts: [LargeCut], prices: Prices) -> List<Product> {
+  claim lists_unpriced(result, cuts, prices)
+
+  first_of_each_name(cuts.flat_map(cut => planner.find_unpriced(cut.piece, prices)))
+}
+
 fn first_of_each_name(products: [Product]) -> List<Product> {
   claim every product in result { products.has(product) }
   claim every product in products { times_named(result, product.name.key) == 1 }

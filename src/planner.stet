@@ -4,7 +4,8 @@ import ./plan { Costing, Decision, Fate, Portion, portion_sells_at, sells_at }
 import ./prices { Prices }
 import ./tree { LargeCut, Method, Output, Piece, Product, Share }
 
-pub type Outcome = planned(Decision) | unpriced(List<Product>)
+// A cut can only have no method left once limits have closed them all.
+pub type Outcome = planned(Decision) | unpriced(List<Product>) | no_method_left
 
 pub fn Outcome.unpriced_products(self) -> List<Product> {
   if self is :unpriced(products) { products } else { [] }
@@ -29,6 +30,7 @@ pub spec fn is_outcome_of(outcome: Outcome, cut: LargeCut, prices: Prices) -> Bo
     :unpriced(missing) => missing.size > 0 and every product: Product {
       missing.has(product) == lacks_price(cut.piece, product, prices)
     }
+    :no_method_left => false
   }
 }
 
@@ -84,7 +86,7 @@ spec fn is_within_a_gram(part: Weight, percent: Percent, whole: Weight) -> Bool 
   -1_000_000 < 1_000_000 * part.units - whole.units * percent.units < 1_000_000
 }
 
-fn find_unpriced(piece: Piece, prices: Prices) -> List<Product> {
+pub fn find_unpriced(piece: Piece, prices: Prices) -> List<Product> {
   claim every product: Product { result.has(product) == lacks_price(piece, product, prices) }
 
   piece.methods.flat_map(method => method.shares.flat_map(share => unpriced_in(share, prices)))

@@ -4,6 +4,7 @@ import ./amounts { Money, Weight, kilograms_text, rate_text }
 import ./day { Day }
 import ./names { Name }
 import ./plan { Decision, Portion }
+import ./planner { Outcome }
 import ./summary { Section, summarize }
 
 // One line of the table. A row with nothing in it is a blank line.
@@ -44,17 +45,23 @@ fn rows_of(day: Day) -> List<Row> {
   ]
   for each in day.results {
     rows.push(Row {})
-    match each.outcome {
-      :planned(decision) => add_decision(edit rows, decision, depth: 0)
-      :unpriced(_) => rows.push(Row {
-        ..weighed_row(each.cut.piece.name, each.cut.weight, depth: 0),
-        note: "NOT PLANNED: a price is missing",
-      })
-    }
+    add_outcome(edit rows, each.cut.piece.name, each.cut.weight, each.outcome)
   }
 
   add_summary(edit rows, day)
   rows
+}
+
+fn add_outcome(edit rows: List<Row>, name: Name, weight: Weight, outcome: Outcome) {
+  match outcome {
+    :planned(decision) => add_decision(edit rows, decision, depth: 0)
+    :unpriced(_) => rows.push(unplanned_row(name, weight, "a price is missing"))
+    :no_method_left => rows.push(unplanned_row(name, weight, "no method is left"))
+  }
+}
+
+fn unplanned_row(name: Name, weight: Weight, reason: Str) -> Row {
+  Row { ..weighed_row(name, weight, depth: 0), note: "NOT PLANNED: {reason}" }
 }
 
 fn add_decision(edit rows: List<Row>, decision: Decision, depth: Int) {
