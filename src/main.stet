@@ -2,17 +2,20 @@
 import cli
 import io
 import system
+import ./batches { Batch, plan_run }
 import ./day { lists_unpriced, plan_day }
 import ./notation
 import ./prices { Prices }
 import ./problems { Problem }
 import ./report
+import ./sheet { Sheet }
 import ./tree { LargeCut, Product }
 
 // Picks the most valuable way to cut a carcass.
 type Command =
   | plan(spec: cli.File, prices: cli.File)  // print the best plan at these prices
-  | check(spec: cli.File)                   // check the notation, and that the yields add up
+  | run(spec: cli.File, prices: cli.File, sheet: cli.File)  // plan a day's lots, within its limits
+  | check(spec: cli.File)  // check the notation, and that the yields add up
 
 Command is cli.Cli
 
@@ -21,6 +24,7 @@ table Exit    | code: u8 {
   bad_input   | 1
   unreadable  | 2  // A wrong command line has this code too.
   unpriced    | 3
+  no_method   | 4
   unwritten   | 101
   closed_pipe | 141
 }
@@ -71,6 +75,14 @@ fn read_prices(file: cli.File) -> Prices {
   }
 }
 
+fn read_sheet(file: cli.File, cuts: [LargeCut]) -> Sheet {
+  text = read_text(file)
+  sheet.parse(text, cuts) catch problems {
+    print_problems(file, problems.list)
+    fail Stopped { exit: :bad_input }
+  }
+}
+
 fn print_plan(spec_file: cli.File, prices_file: cli.File) -> Exit {
   // Each missing price is printed once, and before the plan, which may not get written.
   claim print_unpriced.calls.size <= 1
@@ -95,6 +107,22 @@ fn print_plan(spec_file: cli.File, prices_file: cli.File) -> Exit {
   if today.unpriced.is_empty() { :done } else { :unpriced }
 }
 
+fn print_run(spec_file: cli.File, prices_file: cli.File, sheet_file: cli.File) -> Exit {
+  cuts = read_cuts(spec_file)
+  price_list = read_prices(prices_file)
+  day_sheet = read_sheet(sheet_file, cuts)
+  today = plan_run(day_sheet, cuts, price_list)
+  print_unpriced(spec_file, today.unpriced)
+  write_output(report.render_run(today, day_sheet, cuts))
+  exit_after(today.batches)
+}
+
+// A missing price only counts here if it held up a carcass.
+fn exit_after(batches: [Batch]) -> Exit {
+  if batches.any(batch => batch.outcome is :unpriced(_)) { return :unpriced }
+  if batches.any(batch => batch.outcome is :no_method_left) { :no_method } else { :done }
+}
+
 fn print_unpriced(file: cli.File, products: [Product]) {
   claim Log.line.calls.size == products.size
   claim before Log.line(line) {
@@ -113,6 +141,7 @@ fn run(command: Command) -> Exit {
 
   match command {
     :plan(spec_file, prices_file) => print_plan(spec_file, prices_file)
+    :run(spec_file, prices_file, sheet_file) => print_run(spec_file, prices_file, sheet_file)
     :check(spec_file) => {
       _ = read_cuts(spec_file)
       write_output("Every method's yields add up.\n")
@@ -122,7 +151,8 @@ fn run(command: Command) -> Exit {
 }
 
 fn main() -> u8 {
-  claim (result == 3) == (print_plan returned :unpriced)
+  claim (result == 3) == (print_plan returned :unpriced or print_run returned :unpriced)
+  claim (result == 4) == (print_run returned :no_method)
 
   command = cli.read<Command>("cutplan") catch e { return cli.report(e) }
   exit = run(command) catch stopped { stopped.exit }

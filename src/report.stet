@@ -1,11 +1,15 @@
 // Lays out the plans as cutting instructions.
 import unicode
 import ./amounts { Money, Weight, kilograms_text, rate_text }
+import ./batches { Batch, Run }
 import ./day { Day }
 import ./names { Name }
 import ./plan { Decision, Portion }
 import ./planner { Outcome }
+import ./sheet { Limit, Lot, Sheet }
 import ./summary { Section, summarize }
+import ./totals { Totals }
+import ./tree { LargeCut }
 
 // One line of the table. A row with nothing in it is a blank line.
 type Row {
@@ -18,9 +22,25 @@ type Row {
 
 fn Row.cells(self) -> List<Text> { [@label, @weight, @price, @value, @note] }
 
-pub fn render(day: Day) -> Text {
-  cells = rows_of(day).map(row => row.cells())
+pub fn render(day: Day) -> Text { lay_out(rows_of(day)) }
+
+pub fn render_run(run: Run, sheet: Sheet, cuts: [LargeCut]) -> Text {
+  lay_out(run_rows(run, sheet, cuts) + limit_rows(run, sheet))
+}
+
+fn lay_out(take rows: List<Row>) -> Text {
+  cells = rows.map(row => row.cells())
   unicode.format_table(cells, [:left, :right, :right, :right, :left])
+}
+
+fn heading_row() -> Row {
+  Row {
+    label: "CUTTING INSTRUCTIONS",
+    weight: "kg",
+    price: "per kg",
+    value: "value",
+    note: "margin",
+  }
 }
 
 fn rows_of(day: Day) -> List<Row> {
@@ -34,23 +54,60 @@ fn rows_of(day: Day) -> List<Row> {
       and total.note.is_empty() == every each in day.results { each.outcome is :planned(_) }
   }
 
-  var rows: List<Row> = [
-    Row {
-      label: "CUTTING INSTRUCTIONS",
-      weight: "kg",
-      price: "per kg",
-      value: "value",
-      note: "margin",
-    },
-  ]
+  var rows: List<Row> = [heading_row()]
   for each in day.results {
     rows.push(Row {})
     add_outcome(edit rows, each.cut.piece.name, each.cut.weight, each.outcome)
   }
 
-  add_summary(edit rows, day)
+  planned_count = day.results.count(each => each.outcome is :planned(_))
+  if planned_count > 0 {
+    add_summary(edit rows, day.totals, is_complete: planned_count == day.results.size)
+  }
+
   rows
 }
+
+fn run_rows(run: Run, sheet: Sheet, cuts: [LargeCut]) -> List<Row> {
+  var rows: List<Row> = [heading_row()]
+  for batch in run.batches {
+    lot = sheet.lots[batch.lot]
+    rows.push(Row {})
+    rows.push(batch_row(batch, lot))
+    add_outcome(edit rows, cuts[lot.cut].piece.name, lot.weight, batch.outcome)
+  }
+
+  planned_count = run.batches.count(batch => batch.outcome is :planned(_))
+  if planned_count > 0 {
+    add_summary(edit rows, run.totals, is_complete: planned_count == run.batches.size)
+  }
+
+  rows
+}
+
+fn batch_row(batch: Batch, lot: Lot) -> Row {
+  Row {
+    label: "LOT {(batch.lot + 1).with_commas()}: {count_text(batch.count, lot.count)}",
+    weight: kilograms_text(i128(lot.weight.units) * batch.count),
+    value: if batch.outcome is :planned(plan) { plan.value.times(batch.count).text() } else { "" },
+  }
+}
+
+fn limit_rows(run: Run, sheet: Sheet) -> List<Row> {
+  if sheet.limits.is_empty() { return [] }
+
+  heading: List<Row> = [Row {}, Row { label: "LIMITS" }]
+  heading + sheet.limits.map((key, limit) => limit_row(limit, limit.allowed - run.remaining[key]))
+}
+
+fn limit_row(limit: Limit, used: Int) -> Row {
+  Row {
+    label: indented("{limit.piece.text}: {limit.method.text}", 1),
+    note: "{count_text(used, limit.allowed)} used",
+  }
+}
+
+fn count_text(part: Int, whole: Int) -> Text { "{part.with_commas()} of {whole.with_commas()}" }
 
 fn add_outcome(edit rows: List<Row>, name: Name, weight: Weight, outcome: Outcome) {
   match outcome {
@@ -100,21 +157,18 @@ fn margin_note(decision: Decision) -> Text {
   "{lead} over {margin.runner_up.text}"
 }
 
-fn add_summary(edit rows: List<Row>, day: Day) {
-  planned_count = day.results.count(result => result.outcome is :planned(_))
-  if planned_count == 0 { return }
-
-  summary = summarize(day.totals)
+fn add_summary(edit rows: List<Row>, totals: Totals, is_complete: Bool) {
+  summary = summarize(totals)
   add_section(edit rows, "PRODUCTS", summary.products)
   add_section(edit rows, "TRIM POOLS", summary.trim)
   rows.push(Row {})
-  rows.push(Row { label: "WASTE", weight: kilograms_text(day.totals.waste_grams) })
-  rows.push(Row { label: "LABOR", value: cost_text(day.totals.labor) })
+  rows.push(Row { label: "WASTE", weight: kilograms_text(totals.waste_grams) })
+  rows.push(Row { label: "LABOR", value: cost_text(totals.labor) })
   rows.push(Row {
     label: "TOTAL",
     weight: kilograms_text(summary.total_grams),
     value: summary.total_value.text(),
-    note: if planned_count < day.results.size { "INCOMPLETE: only the planned cuts" } else { "" },
+    note: if is_complete { "" } else { "INCOMPLETE: only the planned cuts" },
   })
 }
 
