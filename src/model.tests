@@ -3,7 +3,7 @@
 import random { Rng }
 import server/scenarios { CommandResult, run_command, write_file }
 import ./main
-import ./samples { Cut, File, Numbers, Part, Recipe, decimal, goods, tidy }
+import ./samples { Cut, Mention, Numbers, Part, Recipe, decimal, goods, tidy }
 
 const seed_count = 300
 
@@ -22,6 +22,7 @@ type Way {
   waste: Int = 0,
   sales: List<Sale> = [],
   rows: List<Text> = [],
+  uses: List<(Text, Text)> = [],  // Each is a piece's name and a recipe's.
 }
 
 fn Way.then(self, next: Way) -> Way {
@@ -31,6 +32,7 @@ fn Way.then(self, next: Way) -> Way {
     waste: @waste + next.waste,
     sales: @sales + next.sales,
     rows: @rows + next.rows,
+    uses: @uses + next.uses,
   }
 }
 
@@ -92,7 +94,7 @@ fn all_ways(name: Str, recipes: [Recipe], grams: Int, prices: Prices, indent: St
     method_row = "{indent}  method {recipe.name} {margin(recipes, bests, at)}"
     for way in by_recipe[at] {
       piece_row = "{indent}{name} {kg(grams)} {money(way.value)}"
-      ways.push(Way { rows: [piece_row, method_row] }.then(way))
+      ways.push(Way { rows: [piece_row, method_row], uses: [(name, recipe.name)] }.then(way))
     }
   }
 
@@ -148,24 +150,27 @@ fn expected_rows(cuts: [Cut], prices: Prices) -> List<Text> {
   }
 
   planned = cuts.filter(cut => is_priced(cut.recipes, prices))
-  if planned.is_empty() { return day.rows }
+  day.rows + summary_rows(day, planned.map(cut => cut.grams), cuts.size, prices)
+}
 
-  note = if planned.size < cuts.size { " INCOMPLETE: only the planned cuts" } else { "" }
+fn summary_rows(day: Way, planned_grams: [Int], cut_count: Int, prices: Prices) -> List<Text> {
+  if planned_grams.is_empty() { return [] }
+
+  note = if planned_grams.size < cut_count { " INCOMPLETE: only the planned cuts" } else { "" }
   foot: List<Text> = [
     "",
     "WASTE {kg(day.waste)}",
     "LABOR {money(-day.labor)}",
-    "TOTAL {kg(planned.sum(cut => cut.grams))} {money(day.value)}{note}",
+    "TOTAL {kg(planned_grams.sum())} {money(day.value)}{note}",
   ]
-  day.rows
-    + section_rows("PRODUCTS", [0, 1, 2], day.sales, prices)
+  section_rows("PRODUCTS", [0, 1, 2], day.sales, prices)
     + section_rows("TRIM POOLS", [3, 4], day.sales, prices)
     + foot
 }
 
-fn expected_errors(file: File, prices: Prices) -> Text {
+fn expected_errors(mentions: [Mention], prices: Prices) -> Text {
   var errors = "", reported = Set<Int>()
-  for mention in file.mentions {
+  for mention in mentions {
     if not prices.has(mention.good) and reported.add(mention.good) {
       errors += "spec:{mention.line}: no price for \"{mention.name}\"\n"
     }
@@ -247,7 +252,7 @@ fn compare_with_model(seed: u64, numbers: Numbers, left_out: Int) {
     seen = run_command("plan spec prices")
   })
 
-  errors = expected_errors(file, prices)
+  errors = expected_errors(file.mentions, prices)
   expect seen.stderr == errors
   expect seen.exit_code == if errors.is_empty() { 0 } else { 3 }
   expect seen.stdout.lines().map(row => without_padding(row)) == expected_rows(cuts, prices)
@@ -270,4 +275,180 @@ test "the command agrees with the model on fresh seeds" (
   left_out: LeftOut,
 ) with scenarios {
   compare_with_model(seed, numbers, left_out)
+}
+
+// The rest checks `run`, with a model that takes the carcasses one by one.
+
+// `cut` is a position among the cuts.
+type Lot { cut: Int, count: Int, grams: Int }
+type Limit { piece: Text, recipe: Text, allowed: Int, used: Int = 0 }
+
+// Every carcass's own rows are in `way`.
+type Carcass { way: Way, exit_code: u8 }
+
+fn without_closed(name: Str, recipes: [Recipe], limits: [Limit]) -> List<Recipe> {
+  var open = List<Recipe>()
+  for recipe in recipes {
+    is_used_up = limits.any(
+      limit => limit.piece == tidy(name)
+        and limit.recipe == recipe.name
+        and limit.used == limit.allowed
+    )
+    parts = recipe.parts.map(part => if part.becomes is :piece(inner) {
+      Part { ..part, becomes: :piece(without_closed(part.name, inner, limits)) }
+    } else {
+      part
+    })
+
+    is_stuck = parts.any(part => part.becomes is :piece(inner) and inner.is_empty())
+    if not is_used_up and not is_stuck { open.push(Recipe { ..recipe, parts }) }
+  }
+
+  open
+}
+
+fn next_carcass(cut: Cut, grams: Int, edit limits: List<Limit>, prices: Prices) -> Carcass {
+  open = without_closed(cut.name, cut.recipes, limits)
+  unplanned = "{tidy(cut.name)} {kg(grams)} NOT PLANNED:"
+  if open.is_empty() {
+    return Carcass { way: Way { rows: ["{unplanned} no method is left"] }, exit_code: 4 }
+  }
+
+  if not is_priced(open, prices) {
+    return Carcass { way: Way { rows: ["{unplanned} a price is missing"] }, exit_code: 3 }
+  }
+
+  way = best_of(all_ways(tidy(cut.name), open, grams, prices, ""))
+  for edit limit in limits {
+    if way.uses.has((limit.piece, limit.recipe)) { limit.used += 1 }
+  }
+
+  Carcass { way, exit_code: 0 }
+}
+
+// Returns the rows and the exit code.
+fn expected_run(
+  cuts: [Cut],
+  lots: [Lot],
+  take limits: List<Limit>,
+  prices: Prices,
+) -> (List<Text>, u8) {
+  var rows: List<Text> = ["CUTTING INSTRUCTIONS kg per kg value margin"]
+  var day = Way {}, planned_grams = List<Int>(), codes = List<u8>()
+  for at, lot in lots {
+    var carcasses = List<Carcass>()
+    for _ in 0..lot.count {
+      carcass = next_carcass(cuts[lot.cut], lot.grams, edit limits, prices)
+      day = day.then(carcass.way)
+      if carcass.exit_code == 0 {
+        planned_grams.push(lot.grams)
+      } else {
+        codes.push(carcass.exit_code)
+      }
+
+      carcasses.push(carcass)
+    }
+
+    for batch in carcasses.chunks_by(carcass => carcass.way.rows) {
+      value = if batch[0].exit_code == 0 {
+        " " + money(batch.sum(each => each.way.value))
+      } else {
+        ""
+      }
+
+      rows += ["", "LOT {at + 1}: {batch.size} of {lot.count} {kg(batch.size * lot.grams)}{value}"]
+      rows += batch[0].way.rows
+    }
+  }
+
+  rows += summary_rows(day, planned_grams, lots.sum(lot => lot.count), prices)
+  if not limits.is_empty() { rows += ["", "LIMITS"] }
+  for limit in limits {
+    rows.push("  {limit.piece.upper_ascii()}: {limit.recipe} {limit.used} of {limit.allowed} used")
+  }
+
+  (rows, codes.min() else 0)
+}
+
+// Each pair of names gets a limit or not, wherever it's found.
+fn add_random_limits(edit rng: Rng, edit limits: List<Limit>, name: Str, recipes: [Recipe]) {
+  for recipe in recipes {
+    is_new = not limits.any(limit => limit.piece == tidy(name) and limit.recipe == recipe.name)
+    if is_new and rng.chance(0.4) {
+      limits.push(Limit { piece: tidy(name), recipe: recipe.name, allowed: rng.below(6) })
+    }
+
+    for part in recipe.parts {
+      if part.becomes is :piece(inner) {
+        add_random_limits(edit rng, edit limits, part.name, inner)
+      }
+    }
+  }
+}
+
+// The limits' lines fall anywhere among the lots', and have their pieces in capitals.
+fn sheet_text(edit rng: Rng, cuts: [Cut], lots: [Lot], limits: [Limit]) -> Text {
+  var lines = lots.map(lot => {
+    weight = if lot.grams == cuts[lot.cut].grams { "" } else { " x {decimal(lot.grams, 3)} kg" }
+    "lot {cuts[lot.cut].name}: {lot.count}{weight}"
+  })
+
+  var at = 0
+  for limit in limits {
+    at = rng.between(at, lines.size)
+    lines.insert(at, "limit {limit.piece.upper_ascii()}: {limit.recipe}: {limit.allowed}")
+    at += 1
+  }
+
+  lines.join("\n")
+}
+
+// A lot can't name a cut that shares its name, and this model tries every way for every carcass.
+fn cuts_for_a_run(edit rng: Rng, numbers: Numbers) -> List<Cut> {
+  loop {
+    cuts = samples.random_cuts(edit rng, numbers)
+    are_distinct = Set.of(cuts.map(cut => cut.name)).size == cuts.size
+    if are_distinct and cuts.all(cut => way_count(cut.recipes) <= 200.0) { return cuts }
+  }
+}
+
+fn compare_run_with_model(seed: u64, numbers: Numbers, left_out: Int) {
+  var rng = random.new(seed), lots = List<Lot>(), limits = List<Limit>()
+  cuts = cuts_for_a_run(edit rng, numbers)
+  for _ in 0..=rng.below(4) {
+    cut = rng.below(cuts.size)
+    grams = if rng.chance(0.5) { cuts[cut].grams } else { rng.between(1, 200_000) }
+    lots.push(Lot { cut, count: rng.between(1, 6), grams })
+  }
+
+  for cut in cuts {
+    add_random_limits(edit rng, edit limits, cut.name, cut.recipes)
+  }
+
+  rng.shuffle(edit limits)
+  prices = random_prices(edit rng, numbers, left_out)
+  file = samples.written(edit rng, cuts)
+
+  var seen = CommandResult {}
+  scenarios.run(main.main, autostart: false, () => {
+    write_file("spec", file.text)
+    write_file("prices", price_list(edit rng, prices))
+    write_file("sheet", sheet_text(edit rng, cuts, lots, limits))
+    seen = run_command("run spec prices sheet")
+  })
+
+  (rows, exit_code) = expected_run(cuts, lots, limits, prices)
+  mentions = file.mentions.filter(mention => lots.any(lot => lot.cut == mention.cut))
+  expect seen.stderr == expected_errors(mentions, prices)
+  expect seen.stdout.lines().map(row => without_padding(row)) == rows
+  expect seen.exit_code == exit_code
+}
+
+test "a run is the same as planning its carcasses one by one" with scenarios {
+  compare_run_with_model(u64(each(0..seed_count)), each(Numbers.all), left_out: each(0, 1))
+}
+
+test "a run agrees with the model on fresh seeds" (seed: u64, numbers: Numbers, left_out: LeftOut)
+    with scenarios {
+  compare_run_with_model(seed, numbers, left_out)
 }

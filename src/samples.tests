@@ -97,8 +97,14 @@ pub fn decimal(units: Int, places: Int) -> Text {
 pub fn tidy(name: Str) -> Text { name.replace("\u{a0}", " ").words().list().join(" ") }
 
 // A specification's text, and each line of it that names a good, in order.
-pub data File { text: Text = "", line_count: Int = 0, mentions: List<Mention> = [] }
-pub data Mention { line: Int, name: Text, good: Int }
+pub data File {
+  text: Text = "",
+  line_count: Int = 0,
+  cut_count: Int = 0,
+  mentions: List<Mention> = [],
+}
+
+pub data Mention { line: Int, cut: Int, name: Text, good: Int }
 
 // The indents, comments, blank lines, line endings and spellings of numbers are all drawn.
 pub fn written(edit rng: Rng, cuts: [Cut]) -> File {
@@ -107,6 +113,7 @@ pub fn written(edit rng: Rng, cuts: [Cut]) -> File {
     weight = number(edit rng, cut.grams, 3) + pick(edit rng, [" kg", "kg", " KG"])
     file.add_entry(edit rng, 0, cut.name, weight)
     file.add_recipes(edit rng, cut.recipes, 0)
+    file.cut_count += 1
   }
 
   if rng.chance(0.5) { file.text = copy file.text.trim_end() }
@@ -123,7 +130,12 @@ fn File.add_recipes(edit self, edit rng: Rng, recipes: [Recipe], piece_indent: I
       percent = number(edit rng, part.millionths, 4) + pick(edit rng, ["%", " %"])
       @add_entry(edit rng, share_indent, part.name, percent)
       match part.becomes {
-        :good(good) => @mentions.push(Mention { line: @line_count, name: tidy(part.name), good })
+        :good(good) => @mentions.push(Mention {
+          line: @line_count,
+          cut: @cut_count,
+          name: tidy(part.name),
+          good,
+        })
         :waste => {}
         :piece(inner) => @add_recipes(edit rng, inner, share_indent)
       }
