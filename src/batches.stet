@@ -1,46 +1,182 @@
 // Plans a day's run. A carcass's plan only changes when a limit is used up, so a lot is planned a
 // batch at a time, and the work doesn't grow with the number of carcasses.
 import ./amounts { Count }
-import ./closing { Remaining, open_part }
-import ./day { list_unpriced }
+import ./closing { Remaining, has_open_method, is_open_part, open_part }
+import ./day { list_unpriced, lists_unpriced }
 import ./names { MethodKey }
-import ./plan { Decision }
-import ./planner { Outcome, plan_cut }
+import ./plan { Decision, Portion, sells_at }
+import ./planner { Outcome, is_outcome_of, plan_cut }
 import ./prices { Prices }
-import ./sheet { Lot, Sheet }
-import ./totals { Totals }
-import ./tree { LargeCut, Product }
+import ./sheet { Limits, Lot, Sheet }
+import ./totals { Totals, discarded_grams, labor_cost, sold_grams }
+import ./tree { LargeCut, Piece, Product }
 
 pub data Run { batches: List<Batch>, remaining: Remaining, totals: Totals, unpriced: List<Product> }
 
-// `lot` is a position in the sheet's lots, and `outcome` is for each one of the carcasses.
-pub data Batch { lot: Size, count: Count, outcome: Outcome }
+pub data Batch {
+  lot: Size,  // This is a position in the sheet's lots.
+  count: Count,
+  outcome: Outcome,  // This is for each one of the carcasses.
+  remaining_before: ProofOnly<Remaining>,
+}
 
 pub fn plan_run(sheet: Sheet, cuts: [LargeCut], prices: Prices) -> Run {
-  var remaining = Remaining(), batches = List<Batch>()
-  for key, limit in sheet.limits { remaining[key] = limit.allowed }
+  // No more carcasses use a method than its limit allows, and what's left of the limit is true.
+  claim every key, limit in sheet.limits { carcasses_using(result.batches, key) <= limit.allowed }
+  claim is_left_after(result.remaining, sheet.limits, result.batches)
 
-  for at, lot in sheet.lots {
-    var waiting: Int = lot.count
-    while waiting > 0 {
-      outcome = plan_carcass(lot, cuts, remaining, prices)
-      count = draw_on_limits(edit remaining, methods_used(outcome), waiting)
-      batches.push(Batch { lot: at, count, outcome })
-      waiting -= count
-    }
-  }
+  // Every carcass is in one batch, in the sheet's order.
+  claim are_in_order(result.batches, sheet.lots.size)
+  claim every at, lot in sheet.lots { carcasses_of(result.batches, at) == lot.count }
 
+  // Each batch is planned from all that the earlier ones left open. By the first claim, none of its
+  // methods can close before its last carcass.
+  claim are_planned_in_turn(result.batches, sheet, cuts, prices)
+
+  claim are_totals_of(result.totals, result.batches, prices)
+  claim lists_unpriced(result.unpriced, named_cuts(sheet, cuts), prices)
+
+  (batches, remaining) = plan_batches(sheet, cuts, prices)
   totals = add_up(batches, prices)
   Run { batches, remaining, totals, unpriced: list_unpriced(named_cuts(sheet, cuts), prices) }
 }
 
+spec fn carcasses_of(batches: [Batch], lot: Int) -> Int {
+  batches.sum(batch => if batch.lot == lot { batch.count } else { 0 })
+}
+
+pub spec fn carcasses_using(batches: [Batch], key: MethodKey) -> Int {
+  batches.sum(batch => if outcome_uses(batch.outcome, key) { batch.count } else { 0 })
+}
+
+spec fn outcome_uses(outcome: Outcome, key: MethodKey) -> Bool {
+  outcome is :planned(decision) and chooses(decision, key)
+}
+
+// Says that the instructions have this method for a piece of this name, at any depth.
+spec fn chooses(decision: Decision, key: MethodKey) -> Bool {
+  chosen = decision.options[decision.chosen]
+  (key.piece == decision.name.key and key.method == chosen.method.key)
+    or any portion in chosen.portions { portion_chooses(portion, key) }
+}
+
+spec fn portion_chooses(portion: Portion, key: MethodKey) -> Bool {
+  portion.fate is :divide(inner) and chooses(inner, key)
+}
+
+spec fn is_left_after(remaining: Remaining, limits: Limits, batches: [Batch]) -> Bool {
+  every key: MethodKey {
+    if limits.get(key) is some(limit) {
+      remaining.get(key) is some(left) and left == limit.allowed - carcasses_using(batches, key)
+    } else {
+      not remaining.has(key)
+    }
+  }
+}
+
+spec fn are_in_order(batches: [Batch], lot_count: Int) -> Bool {
+  (every batch in batches { batch.lot < lot_count })
+    and every i in 1..batches.size { batches[i - 1].lot <= batches[i].lot }
+}
+
+spec fn are_planned_in_turn(
+  batches: [Batch],
+  sheet: Sheet,
+  cuts: [LargeCut],
+  prices: Prices,
+) -> Bool {
+  every i, batch in batches {
+    is_left_after(batch.remaining_before, sheet.limits, batches[..i])
+      and batch.lot < sheet.lots.size
+      and is_open_outcome(
+        batch.outcome,
+        sheet.lots[batch.lot],
+        cuts,
+        batch.remaining_before,
+        prices,
+      )
+  }
+}
+
+// Says that a carcass gets what `plan` would give it, if its closed methods were deleted.
+spec fn is_open_outcome(
+  outcome: Outcome,
+  lot: Lot,
+  cuts: [LargeCut],
+  remaining: Remaining,
+  prices: Prices,
+) -> Bool {
+  cut = cuts.get(lot.cut) else return false
+  if not has_open_method(cut.piece, remaining) { return outcome is :no_method_left }
+
+  any open: LargeCut {
+    open.weight == lot.weight
+      and is_open_part(open.piece, cut.piece, remaining)
+      and is_outcome_of(outcome, open, prices)
+  }
+}
+
+spec fn sell_at(batches: [Batch], prices: Prices) -> Bool {
+  every batch in batches {
+    if batch.outcome is :planned(plan) { sells_at(plan, prices) }
+  }
+}
+
+fn plan_batches(sheet: Sheet, cuts: [LargeCut], prices: Prices) -> (List<Batch>, Remaining) {
+  claim is_left_after(result.1, sheet.limits, result.0)
+  claim every _, left in result.1 { left >= 0 }
+  claim are_in_order(result.0, sheet.lots.size)
+  claim every at, lot in sheet.lots { carcasses_of(result.0, at) == lot.count }
+  claim are_planned_in_turn(result.0, sheet, cuts, prices) and sell_at(result.0, prices)
+
+  var remaining = Remaining(), batches = List<Batch>()
+  for key, limit in sheet.limits { remaining[key] = limit.allowed }
+
+  for at, lot in sheet.lots {
+    invariant is_left_after(remaining, sheet.limits, batches)
+    invariant every _, left in remaining { left >= 0 }
+    invariant are_in_order(batches, at)
+    invariant every i: Int {
+      carcasses_of(batches, i) == if 0 <= i < at { sheet.lots[i].count } else { 0 }
+    }
+
+    invariant are_planned_in_turn(batches, sheet, cuts, prices) and sell_at(batches, prices)
+
+    var waiting: Int = lot.count
+    while waiting > 0 {
+      invariant is_left_after(remaining, sheet.limits, batches)
+      invariant every _, left in remaining { left >= 0 }
+      invariant are_in_order(batches, at + 1)
+      invariant 0 <= waiting <= lot.count and carcasses_of(batches, at) == lot.count - waiting
+      invariant every i: Int {
+        i == at or carcasses_of(batches, i) == if 0 <= i < at { sheet.lots[i].count } else { 0 }
+      }
+
+      invariant are_planned_in_turn(batches, sheet, cuts, prices) and sell_at(batches, prices)
+
+      spec before = remaining
+      outcome = plan_carcass(lot, cuts, remaining, prices)
+      count = draw_on_limits(edit remaining, methods_used(outcome), waiting)
+      batches.push(Batch { lot: at, count, outcome, remaining_before: proof_only(before) })
+      waiting -= count
+    }
+  }
+
+  (batches, remaining)
+}
+
 fn plan_carcass(lot: Lot, cuts: [LargeCut], remaining: Remaining, prices: Prices) -> Outcome {
+  claim is_open_outcome(result, lot, cuts, remaining, prices)
+  claim if result is :planned(plan) { sells_at(plan, prices) }
+
   piece = open_part(cuts[lot.cut].piece, remaining) else return :no_method_left
   plan_cut(LargeCut { weight: lot.weight, piece }, prices)
 }
 
 // This is a set, since a carcass counts once however many of its pieces use a method.
 fn methods_used(outcome: Outcome) -> Set<MethodKey> {
+  claim every key: MethodKey { result.has(key) == outcome_uses(outcome, key) }
+
   var methods = Set<MethodKey>()
   if outcome is :planned(decision) { add_chosen(edit methods, decision) }
 
@@ -48,30 +184,85 @@ fn methods_used(outcome: Outcome) -> Set<MethodKey> {
 }
 
 fn add_chosen(edit methods: Set<MethodKey>, decision: Decision) {
+  claim every key: MethodKey {
+    methods.has(key) == ((old methods).has(key) or chooses(decision, key))
+  }
+
   chosen = decision.method()
   methods.put(MethodKey(decision.name, chosen.method))
-  for portion in chosen.portions {
+  spec before = methods
+  for at, portion in chosen.portions {
+    invariant every key: MethodKey {
+      methods.has(key)
+        == (before.has(key) or any i in 0..at { portion_chooses(chosen.portions[i], key) })
+    }
+
     if portion.fate is :divide(inner) { add_chosen(edit methods, inner) }
   }
 }
 
 // Lets as many of the waiting carcasses use these methods as their limits allow, and says how many.
 fn draw_on_limits(edit remaining: Remaining, methods: Set<MethodKey>, waiting: Count) -> Count {
+  claim result <= waiting
+  claim every key: MethodKey {
+    if (old remaining).get(key) is some(before) {
+      remaining.get(key) is some(left)
+        and if methods.has(key) { left == before - result >= 0 } else { left == before }
+    } else {
+      not remaining.has(key)
+    }
+  }
+
   var count: Int = waiting
   for key in methods {
+    invariant count <= waiting and every done in methods {
+      if not _rest.has(done) and remaining.get(done) is some(left) { count <= left }
+    }
+
     if remaining.get(key) is some(left) { count = min(count, left) }
   }
 
   for key in methods {
+    invariant every other: MethodKey {
+      if (old remaining).get(other) is some(before) {
+        remaining.get(other) is some(left)
+          and left == before - if methods.has(other) and not _rest.has(other) { count } else { 0 }
+      } else {
+        not remaining.has(other)
+      }
+    }
+
     if edit remaining.get(key) is some(left) { left -= count }
   }
 
   count
 }
 
+// Says that `totals` has what every planned carcass yields and costs, at these prices.
+spec fn are_totals_of(totals: Totals, batches: [Batch], prices: Prices) -> Bool {
+  identical(totals.prices, prices)
+    and totals.waste_grams == over_carcasses(batches, plan => discarded_grams(plan))
+    and totals.labor.exact() == over_carcasses(batches, plan => labor_cost(plan))
+    and totals.all_grams() == over_carcasses(batches, plan => plan.weight.units)
+    and totals.net_value() == over_carcasses(batches, plan => plan.value.exact())
+    and every key: Text {
+      totals.pooled_grams(key) == over_carcasses(batches, plan => sold_grams(plan, key))
+    }
+}
+
+spec fn over_carcasses(batches: [Batch], amount: fn(Decision) -> Int) -> Int {
+  batches.sum(batch => if batch.outcome is :planned(plan) { batch.count * amount(plan) } else { 0 })
+}
+
 fn add_up(batches: [Batch], prices: Prices) -> Totals {
+  proved require sell_at(batches, prices)
+
+  claim are_totals_of(result, batches, prices)
+
   var totals = Totals(prices)
-  for batch in batches {
+  for at, batch in batches {
+    invariant are_totals_of(totals, batches[..at], prices)
+
     if batch.outcome is :planned(plan) { totals.add(plan, batch.count) }
   }
 
@@ -80,6 +271,10 @@ fn add_up(batches: [Batch], prices: Prices) -> Totals {
 
 // These stay in the specification's order, so that a missing price is reported at its first line.
 fn named_cuts(sheet: Sheet, cuts: [LargeCut]) -> List<LargeCut> {
+  claim every cut: LargeCut {
+    result.has(cut) == any lot in sheet.lots { cuts.get(lot.cut) == cut }
+  }
+
   named = Set.of(sheet.lots.map(lot => lot.cut))
   var kept = List<LargeCut>()
   for at, cut in cuts {

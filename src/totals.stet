@@ -127,6 +127,8 @@ fn Totals.add_portion(edit self, portion: Portion, count: Count) {
     :sell(name, price) => {
       edit pool =
         @pools.get_or_insert(name.key, Pool { name, price, grams: 0, value: Money.zero() })
+      prove pool.price == price and pool.value.exact() == pool.grams * price.units
+      prove (pool.grams + grams) * price.units == pool.value.exact() + count * worth(portion)
       pool.grams += grams
       pool.value = pool.value.plus(portion.value().times(count))
     }
