@@ -108,6 +108,27 @@ fn print_plan(spec_file: cli.File, prices_file: cli.File) -> Exit {
 }
 
 fn print_run(spec_file: cli.File, prices_file: cli.File, sheet_file: cli.File) -> Exit {
+  claim before read_sheet(_, _) { read_cuts returned _ and read_prices returned _ }
+
+  // The missing prices are printed once, and before the run that was planned from the three files.
+  claim print_unpriced.calls.size <= 1
+  claim before plan_run(lots, spec_cuts, listed) {
+    (any read_cuts(_) returned given { given == spec_cuts })
+      and (any read_prices(_) returned given { identical(given, listed) })
+      and any read_sheet(_, _) returned given { identical(given, lots) }
+  }
+
+  claim before write_output(_) {
+    any plan_run(_, _, _) returned planned {
+      any print_unpriced(_, listed) returned _ { listed == planned.unpriced }
+    }
+  }
+
+  claim if succeeds {
+    write_output returned _
+      and any plan_run(_, _, _) returned planned { result == exit_after(planned.batches) }
+  }
+
   cuts = read_cuts(spec_file)
   price_list = read_prices(prices_file)
   day_sheet = read_sheet(sheet_file, cuts)
@@ -119,6 +140,10 @@ fn print_run(spec_file: cli.File, prices_file: cli.File, sheet_file: cli.File) -
 
 // A missing price only counts here if it held up a carcass.
 fn exit_after(batches: [Batch]) -> Exit {
+  claim (result == :done) == every batch in batches { batch.outcome is :planned(_) }
+  claim (result == :unpriced) == any batch in batches { batch.outcome is :unpriced(_) }
+  claim result is :done | :unpriced | :no_method
+
   if batches.any(batch => batch.outcome is :unpriced(_)) { return :unpriced }
   if batches.any(batch => batch.outcome is :no_method_left) { :no_method } else { :done }
 }

@@ -29,7 +29,9 @@ pub fn render_run(run: Run, sheet: Sheet, cuts: [LargeCut]) -> Text {
 }
 
 fn lay_out(take rows: List<Row>) -> Text {
-  cells = rows.map(row => row.cells())
+  var cells = List<List<Text>>()
+  for row in take rows { cells.push(row.cells()) }
+
   unicode.format_table(cells, [:left, :right, :right, :right, :left])
 }
 
@@ -69,6 +71,15 @@ fn rows_of(day: Day) -> List<Row> {
 }
 
 fn run_rows(run: Run, sheet: Sheet, cuts: [LargeCut]) -> List<Row> {
+  claim if any batch in run.batches { batch.outcome is :planned(_) } {
+    result is [.., waste, labor, total]
+      and waste.weight == kilograms_text(run.totals.waste_grams)
+      and labor.value == cost_text(run.totals.labor)
+      and total.weight == kilograms_text(summarize(run.totals).total_grams)
+      and total.value == summarize(run.totals).total_value.text()
+      and total.note.is_empty() == every batch in run.batches { batch.outcome is :planned(_) }
+  }
+
   var rows: List<Row> = [heading_row()]
   for batch in run.batches {
     lot = sheet.lots[batch.lot]

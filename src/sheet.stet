@@ -31,10 +31,23 @@ type Reader {
   has_lot_line: Bool = false,
   limit_lines: Map<MethodKey, Int> = Map(),
 }
+  claim every key, _ in @sheet.limits { @limit_lines.has(key) }
 
 pub fn parse(text: Str, cuts: [LargeCut]) -> Sheet {
+  // No line is skipped, and no limit replaces another.
+  claim if succeeds {
+    result.entry_count() == split_lines(text).count(line => is_entry(unicode.trim(line)))
+  }
+
   var reader = Reader(cuts)
-  for index, line in split_lines(text) { reader.read_line(index + 1, unicode.trim(line)) }
+  lines = split_lines(text)
+  for index, line in lines {
+    invariant if reader.problems.is_empty() {
+      reader.sheet.entry_count() == lines[..index].count(each => is_entry(unicode.trim(each)))
+    }
+
+    reader.read_line(index + 1, unicode.trim(line))
+  }
 
   if not reader.has_lot_line { reader.complain(1, "there are no lots") }
   if not reader.problems.is_empty() {
@@ -43,6 +56,10 @@ pub fn parse(text: Str, cuts: [LargeCut]) -> Sheet {
 
   reader.sheet
 }
+
+spec fn Sheet.entry_count(self) -> Int { @lots.size + @limits.size }
+
+fn is_entry(content: Str) -> Bool { not content.is_empty() and not is_comment(content) }
 
 fn Reader.new(cuts: [LargeCut]) -> Reader {
   var reader = Reader { cuts }
@@ -66,6 +83,11 @@ fn add_methods(edit methods: Set<MethodKey>, piece: Piece) {
 fn Reader.complain(edit self, line: Int, message: Str) { @problems.push(Problem { line, message }) }
 
 fn Reader.read_line(edit self, line: Int, content: Str) {
+  claim if @problems.is_empty() {
+    (old @problems).is_empty()
+      and @sheet.entry_count() == (old @sheet).entry_count() + Int(is_entry(content))
+  }
+
   label = Name(label_of(content))
   if label.after("lot") is not none { @has_lot_line = true }
 
@@ -74,7 +96,7 @@ fn Reader.read_line(edit self, line: Int, content: Str) {
     return
   }
 
-  if content.is_empty() or is_comment(content) { return }
+  if not is_entry(content) { return }
 
   if label.after("lot") is some(cut) {
     @read_lot(line, cut, value_of(content))
