@@ -58,3 +58,34 @@ awk 'BEGIN {
   }
 }' > deep.cuts
 expect_total deep.cuts 'TOTAL 10.000 90.00'
+
+# Runs a sheet, and checks its count of batches, its total and its last line.
+expect_run() {
+  timeout 30 "$PROGRAM" run "$1" prices.csv sheet > out
+  outcome="$(grep -c '^LOT' out) $(grep '^TOTAL' out | tr -s ' ')$(tail -n 1 out | tr -s ' ')"
+  [ "$outcome" = "$2" ] || { echo "$1: expected '$2', but got '$outcome'"; exit 1; }
+}
+
+# In 1,000 lots of a million, 500,000 carcasses take each of the first 199 methods, for a labor of 0
+# to 198. That splits 100 lots, and the other 900,500,000 carcasses pay 199.
+{ echo 'cut: 10 kg'; tail -n 400 wide.cuts; } > narrow.cuts
+awk 'BEGIN {
+  for (i = 0; i < 1000; i++) print "lot cut: 1000000"
+  for (i = 0; i < 199; i++) print "limit cut: m" i ": 500000"
+}' > sheet
+expect_run narrow.cuts \
+  '1100 TOTAL 10,000,000,000.000 -89,050,000,000.00 cut: m198 500,000 of 500,000 used'
+
+# Each of the 50,000 cuts has a lot of a million. One carcass is worth 80, and the others 19.
+awk 'BEGIN {
+  for (i = 0; i < 50000; i++) print "lot cut " i ": 1000000\nlimit cut " i ": bone: 1"
+}' > sheet
+expect_run many.cuts \
+  '100000 TOTAL 500,000,000,000.000 950,003,050,000.00 cut 49999: bone 1 of 1 used'
+
+{ "$PROGRAM" run many.cuts prices.csv sheet 2> err || echo $? > run_code; } | head -n 1 > out
+[ "$(cat run_code err)" = 141 ] || { echo "with a closed pipe, got '$(cat run_code err)'"; exit 1; }
+
+# Once the method at the bottom of 1,000 levels closes, it's best to mince at the top.
+printf 'lot cut: 3\nlimit product 998: pare: 1\n' > sheet
+expect_run deep.cuts '2 TOTAL 30.000 130.00 product 998: pare 1 of 1 used'

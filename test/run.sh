@@ -37,6 +37,19 @@ expect_text err "cutplan: the output couldn't be written"
 expect_exit 101 to_full_disk "$PROGRAM" plan "$examples/hindquarter.cuts" "$examples/prices.csv"
 expect_exit 101 to_full_disk "$PROGRAM" check "$examples/hindquarter.cuts"
 
+expect_exit 0 "$PROGRAM" run "$examples/hindquarter.cuts" "$examples/prices.csv" \
+  "$examples/thursday.sheet"
+expect_text out 'LOT 1: 101 of 120'
+expect_text out '19 of 19 used'
+
+# Nor may a run that's lost pass for one that ran out of methods, or that only lacks a price.
+printf 'lot round: 2\nlimit round: seamed: 1\nlimit round: all to trim: 0\n' > sheet
+expect_exit 4 "$PROGRAM" run "$examples/hindquarter.cuts" "$examples/prices.csv" sheet
+expect_exit 101 to_full_disk "$PROGRAM" run "$examples/hindquarter.cuts" "$examples/prices.csv" sheet
+expect_exit 3 "$PROGRAM" run "$examples/hindquarter.cuts" partial.csv sheet
+expect_exit 101 to_full_disk "$PROGRAM" run "$examples/hindquarter.cuts" partial.csv sheet
+expect_text err 'no price for "knuckle"'
+
 sed 's/knuckle: 16%/knuckle: 15%/' "$examples/hindquarter.cuts" > short.cuts
 expect_exit 1 "$PROGRAM" check short.cuts
 expect_text err 'short.cuts:28: the shares of method "seamed" total 99%, which is 1% short'
