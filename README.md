@@ -1,6 +1,6 @@
 # cutplan
 
-Reads the alternative ways to divide a carcass, checks that their yields add up, and prints the most valuable cutting plan at the day's prices.
+Reads the alternative ways to divide a carcass, checks that their yields add up, and prints the most valuable cutting plan at the day's prices. It also plans [a day's run](#a-days-run) of many carcasses, with limits on methods.
 
     stet build -o tmp/cutplan
     tmp/cutplan check examples/hindquarter.cuts
@@ -55,7 +55,8 @@ A piece's value is after labor. A margin is the chosen method's lead over the ru
 | 0 | All is well. |
 | 1 | A file has mistakes. They're listed by line, and no plan is printed. |
 | 2 | The command line is wrong, or a file can't be read as UTF-8 text. |
-| 3 | A product has no price. It's listed, and only the large cuts that don't need it are planned. |
+| 3 | A product has no price. It's listed, and only the large cuts that don't need it are planned. `run` only has this code if that held up a carcass. |
+| 4 | In `run`, a carcass had no method left, and none was held up by a price. |
 | 101 | The output couldn't be written, whether or not a price is missing. |
 | 141 | The output went to a pipe that was closed, as by `head`. |
 
@@ -97,6 +98,41 @@ Waste has no value, so it's a mistake to give any price but 0 or a blank to a na
 
 Other columns are ignored, so a decimal comma can pass for a shorter price. Under `product,price,note`, the row `rib,12,50` is a price of 12 with the note 50, and `waste bone,-0,50` is a price of 0. Neither gets a message. Write prices with a decimal point.
 
+## A day's run
+
+    tmp/cutplan run examples/hindquarter.cuts examples/prices.csv examples/thursday.sheet
+
+The third file is the day's sheet:
+
+    lot full loin: 120
+    lot round: 40 x 35 kg
+    limit striploin: steaks: 19
+
+- A **lot** is 1 to 1,000,000 carcasses of a large cut, each of the given weight, or else the specification's. Its name has to match exactly one large cut.
+- A **limit** names a piece or a large cut, one of its methods, and how many of the day's carcasses may use that method, from 0 to 1,000,000. It covers every piece of that name and every lot, wherever its line stands. A carcass counts once, however many of its pieces use the method.
+- Counts are plain digits. Names, weights, comments, blank lines and line endings are as in the specification, and keywords may be in any case.
+
+Any other line is a mistake. So is a limit that's repeated or matches no method, and a sheet with no lot.
+
+Carcasses are taken one by one, in the sheet's order. A method is **closed** once its limit is used up, and so is a method that yields a piece whose methods are all closed. Each carcass is planned as `plan` would plan it, at its own weight and with its own labor, as if the closed methods were deleted. So margins are over open methods only.
+
+**Earlier lots get first call on a limit, even where a later one would earn more.** Put first the lots that should have it.
+
+A carcass isn't planned, and uses no limit, if it has no open method or if its open methods need a missing price. So a limit of 0 lets you plan without a price. Every unpriced product under the cuts that the lots name is still reported, even under a closed method. The other cuts are ignored.
+
+A lot's consecutive carcasses with the same instructions are one **batch**. Its row has the weight and value of them all, and the rows under it are for one carcass. The summary adds up every planned carcass, and the table ends with how much of each limit was used:
+
+    LOT 1: 19 of 120           570.000           8,943.32
+    full loin                   30.000             470.70
+      method boneless                                      64.04 over bone-in
+    ...
+    TOTAL                    5,000.000          65,272.56
+
+    LIMITS
+      striploin: steaks                                    19 of 19 used
+
+Time and memory grow with the number of batches and the size of their cuts' trees, and not with the number of carcasses. A thousand lots of a million full loins take under 0.1 s. A thousand lots of a single cut that's 3,000 lines long take about a second and 600 MB.
+
 ## How sure is it?
 
 ### Proved
@@ -126,6 +162,15 @@ The summary, over all the planned cuts:
 - TOTAL is the weight of the planned cuts, and the sum of their values. It has a note exactly when a cut was left out.
 - Rounding money gives the nearest cent, with half a cent going away from zero. That the printed amounts go through it is only tested.
 
+A day's run:
+- An accepted sheet has as many lots and limits as it has lines that aren't blank or comments.
+- No more carcasses are in batches that use a method than its limit allows, and the count that's kept of what's left is true. Printing that as the number used is only tested.
+- Each lot's batches add up to its count, and the batches are in the sheet's order.
+- Each batch is planned at its lot's weight, from just the methods that the earlier batches left open, and all that's said under Planning holds for those methods. It has no method left exactly when none of its cut's is open, and is held up exactly when an open method needs a missing price.
+- What's said of the summary holds for all the planned carcasses, each with its own labor.
+- Each name that lacks a price under the lots' cuts gets one message, whether its method is open or closed, and no other name does.
+- If the table is written out, the exit code is 3 exactly when a price held up a batch, and 4 exactly when none did and a batch had no method left. If writing it fails, the code is neither.
+
 The proofs are about runs that finish, so they don't rule out running out of memory or stack. They follow WASTE, LABOR and TOTAL as far as the amounts that their rows are written from, and the other figures as far as the plan and the summary that the table is made from.
 
 ### Only tested
@@ -135,8 +180,10 @@ The proofs are about runs that finish, so they don't rule out running out of mem
 - Reading a line's name and numbers, and telling products, trimmings and waste apart by their names.
 - Splitting the price list into rows and reading their names and numbers, so that a blank price is missing and not 0, and matching names whatever their case and spacing.
 - That a price list with no mistakes is accepted, and that one with a mistake ends the run with no plan.
+- Reading a sheet's names and numbers, finding the cut that a lot names, and which sheets are refused.
+- That a batch is never split without need, and the counts, weight and value in its row.
 - Which shares get the spare grams.
 - The messages' wording, the line at which a missing price is reported, and the other exit codes.
 - Writing numbers as text, the minus sign on labor, the table's other cells, and laying it out and printing it.
 
-The tests draw specifications of up to three large cuts, with weights to the gram, names typed in several ways and some prices left out. They compare all that the command prints, apart from the padding of its columns, with a model that tries every combination of methods. They also check that a drawn specification reads back as it was written, and that a damaged one is either refused or keeps every line at its depth. They comment out each piece in turn, which has to be refused, and each whole cut and method, which has to be the same as deleting it. They price a share under names that are waste or only look like it, and the price has to be either refused or counted. Scripts run the built program on 50,000 cuts, on 50,000 prices for waste and on 1,000 levels of nesting, and with a full disk and a closed pipe.
+The tests draw specifications of up to three large cuts, with weights to the gram, names typed in several ways and some prices left out. They compare all that the command prints, apart from the padding of its columns, with a model that tries every combination of methods. They also check that a drawn specification reads back as it was written, and that a damaged one is either refused or keeps every line at its depth. They comment out each piece in turn, which has to be refused, and each whole cut and method, which has to be the same as deleting it. They price a share under names that are waste or only look like it, and the price has to be either refused or counted. They draw sheets of up to four lots with limits, and compare all that `run` prints with a model that takes the carcasses one by one. Scripts run the built program on 50,000 cuts, on 50,000 prices for waste, on 1,000 levels of nesting and on up to 50,000 lots of a million, and with a full disk and a closed pipe.
