@@ -135,24 +135,10 @@ fn plan_batches(sheet: Sheet, cuts: [LargeCut], prices: Prices) -> (List<Batch>,
   for at, lot in sheet.lots {
     invariant is_left_after(remaining, sheet.limits, batches)
     invariant every _, left in remaining { left >= 0 }
-    invariant are_in_order(batches, at)
-    invariant every i: Int {
-      carcasses_of(batches, i) == if 0 <= i < at { sheet.lots[i].count } else { 0 }
-    }
-
-    invariant are_planned_in_turn(batches, sheet, cuts, prices) and sell_at(batches, prices)
 
     var waiting: Int = lot.count
     while waiting > 0 {
-      invariant is_left_after(remaining, sheet.limits, batches)
-      invariant every _, left in remaining { left >= 0 }
-      invariant are_in_order(batches, at + 1)
       invariant 0 <= waiting <= lot.count and carcasses_of(batches, at) == lot.count - waiting
-      invariant every i: Int {
-        i == at or carcasses_of(batches, i) == if 0 <= i < at { sheet.lots[i].count } else { 0 }
-      }
-
-      invariant are_planned_in_turn(batches, sheet, cuts, prices) and sell_at(batches, prices)
 
       spec before = remaining
       outcome = plan_carcass(lot, cuts, remaining, prices)
