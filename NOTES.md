@@ -4,24 +4,27 @@
 None.
 
 ## Rules that must always hold
-1. A method's products and stated waste total exactly its starting weight.
+1. A method's products and stated waste total exactly its starting weight. So do the weights that `--tenths` shows for them.
 2. Only one method is chosen for each piece, and it has the highest value after labor. In `run`, each planned carcass gets the most valuable plan that's still open to it.
 3. A product with no price is reported, and never assumed worthless. `run` reports those under the cuts that its lots name, even under a closed method.
 4. A margin is the chosen method's lead over the best of the others that are open.
 5. Every gram of trimmings in the plan is in the pool for its grade, once.
 6. No cut, method or share that's written is dropped without a word.
 7. A method is only offered for the piece that it was written under.
-8. The summary adds up the planned cuts or carcasses and nothing else, and says so if any is left out.
+8. The summary adds up the planned cuts or carcasses and nothing else, and says so if any is left out. Its own weights add up as they're shown, with `--tenths` too.
 9. A run whose output was lost or cut short never exits with 0, 3 or 4.
 10. A price that's listed for waste never goes unused without a word, unless it's 0.
 11. No more carcasses use a method than its limit allows, and the count that's shown is true.
 12. Every carcass on the sheet is in exactly one batch.
+13. The methods, money, limits, messages and exit code are the same with `--tenths` as without it.
+14. Every weight that's shown is less than 0.1 kg from the true one.
 
 ## Other rules
 - Of methods with equal value, the one that's listed first is chosen. The same goes for the runner-up.
 - If every method loses money, the one that loses least is chosen.
 - Values are compared exactly, and each is rounded to the cent only to be printed, with half a cent going away from zero. So a column can differ from its total by a few cents.
 - Spare grams go to the shares that lost most by rounding down, and to the earlier of two that lost the same.
+- With `--tenths`, a large cut, a batch's row and TOTAL are each rounded to the nearest tenth, with 0.05 kg going up. Their parts share out what's shown for them, from the top down, and spare tenths go as spare grams do. In the summary, TOTAL's parts are PRODUCTS, TRIM POOLS and WASTE, in that order.
 - A product needs a price even if its share is 0%. A missing price is reported once, at the first line that needs it.
 - A pool is shown under its name as it's first typed in the printed instructions.
 - A price for a name that no method sells is ignored, unless it's a waste name.
@@ -44,6 +47,6 @@ The owner has settled these:
 - Selling a piece whole needs a method. Its price alone doesn't make that an alternative.
 - Labor is by the piece, by weight or both.
 - A grade has one price, however large its pool is, and grades aren't blended.
-- Methods are compared on whole grams, which are the weights that are printed.
+- Methods are compared on whole grams, which are the weights that are printed without `--tenths`.
 - A piece of 0% is charged its labor, which can change the choice above it.
 - Other columns in the price list are ignored.
