@@ -85,6 +85,8 @@ pub fn rate_text(rate: Rate) -> Text { rate.text().trim_suffix("0").trim_suffix(
 // This takes grams, since the total of several Weights may not fit in one.
 pub fn kilograms_text(grams: i128) -> Text { with_point(big.Integer.from_i128(grams), 3) }
 
+pub fn tenths_text(tenths: i128) -> Text { with_point(big.Integer.from_i128(tenths), 1) }
+
 fn with_point(units: big.Integer, places: Int) -> Text {
   digits = units.magnitude.decimal().pad_start(places + 1, '0')
   point = digits.size - places
