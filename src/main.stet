@@ -7,17 +7,30 @@ import ./day { lists_unpriced, plan_day }
 import ./notation
 import ./prices { Prices }
 import ./problems { Problem }
+import ./readings { Precision }
 import ./report
 import ./sheet { Sheet }
 import ./tree { LargeCut, Product }
 
 // Picks the most valuable way to cut a carcass.
+// After plan or run, --tenths shows the weights in tenths of a kilogram.
 type Command =
-  | plan(spec: cli.File, prices: cli.File)  // print the best plan at these prices
-  | run(spec: cli.File, prices: cli.File, sheet: cli.File)  // plan a day's lots, within its limits
-  | check(spec: cli.File)  // check the notation, and that the yields add up
+  // print the best plan at these prices
+  | plan(spec: cli.File, prices: cli.File, Options)
+  // plan a day's lots, within its limits
+  | run(spec: cli.File, prices: cli.File, sheet: cli.File, Options)
+  // check the notation, and that the yields add up
+  | check(spec: cli.File)
 
 Command is cli.Cli
+
+data Options {
+  tenths: Bool,  // show the weights in tenths of a kilogram
+}
+
+fn Options.precision(self) -> Precision {
+  if @tenths { :tenths } else { :grams }
+}
 
 table Exit    | code: u8 {
   done        | 0
@@ -83,7 +96,7 @@ fn read_sheet(file: cli.File, cuts: [LargeCut]) -> Sheet {
   }
 }
 
-fn print_plan(spec_file: cli.File, prices_file: cli.File) -> Exit {
+fn print_plan(spec_file: cli.File, prices_file: cli.File, precision: Precision) -> Exit {
   // Each missing price is printed once, and before the plan, which may not get written.
   claim print_unpriced.calls.size <= 1
   claim before write_output(_) {
@@ -103,11 +116,16 @@ fn print_plan(spec_file: cli.File, prices_file: cli.File) -> Exit {
 
   today = plan_day(read_cuts(spec_file), read_prices(prices_file))
   print_unpriced(spec_file, today.unpriced)
-  write_output(report.render(today))
+  write_output(report.render(today, precision))
   if today.unpriced.is_empty() { :done } else { :unpriced }
 }
 
-fn print_run(spec_file: cli.File, prices_file: cli.File, sheet_file: cli.File) -> Exit {
+fn print_run(
+  spec_file: cli.File,
+  prices_file: cli.File,
+  sheet_file: cli.File,
+  precision: Precision,
+) -> Exit {
   claim before read_sheet(_, _) { read_cuts returned _ and read_prices returned _ }
 
   // The missing prices are printed once, and before the run that was planned from the three files.
@@ -134,7 +152,7 @@ fn print_run(spec_file: cli.File, prices_file: cli.File, sheet_file: cli.File) -
   day_sheet = read_sheet(sheet_file, cuts)
   today = plan_run(day_sheet, cuts, price_list)
   print_unpriced(spec_file, today.unpriced)
-  write_output(report.render_run(today, day_sheet, cuts))
+  write_output(report.render_run(today, day_sheet, cuts, precision))
   exit_after(today.batches)
 }
 
@@ -165,8 +183,10 @@ fn run(command: Command) -> Exit {
   claim Console.print never called
 
   match command {
-    :plan(spec_file, prices_file) => print_plan(spec_file, prices_file)
-    :run(spec_file, prices_file, sheet_file) => print_run(spec_file, prices_file, sheet_file)
+    :plan(spec_file, prices_file, options) =>
+      print_plan(spec_file, prices_file, options.precision())
+    :run(spec_file, prices_file, sheet_file, options) =>
+      print_run(spec_file, prices_file, sheet_file, options.precision())
     :check(spec_file) => {
       _ = read_cuts(spec_file)
       write_output("Every method's yields add up.\n")

@@ -55,3 +55,13 @@ pub fn Reading.text(self) -> Text {
     :tenths => tenths_text(@steps)
   }
 }
+
+// Says that `text` is this weight to the gram, or a number of tenths that's less than 0.1 kg off.
+pub spec fn shows(text: Text, grams: i128, precision: Precision) -> Bool {
+  match precision {
+    :grams => text == kilograms_text(grams)
+    :tenths => any tenths: i128 {
+      -100 < 100 * tenths - grams < 100 and text == tenths_text(tenths)
+    }
+  }
+}

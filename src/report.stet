@@ -1,11 +1,12 @@
 // Lays out the plans as cutting instructions.
 import unicode
-import ./amounts { Money, Weight, kilograms_text, rate_text }
+import ./amounts { Money, rate_text }
 import ./batches { Batch, Run }
 import ./day { Day }
 import ./names { Name }
 import ./plan { Decision, Portion }
 import ./planner { Outcome }
+import ./readings { Precision, Reading, shows }
 import ./sheet { Limit, Lot, Sheet }
 import ./summary { Section, summarize }
 import ./totals { Totals }
@@ -22,10 +23,10 @@ type Row {
 
 fn Row.cells(self) -> List<Text> { [@label, @weight, @price, @value, @note] }
 
-pub fn render(day: Day) -> Text { lay_out(rows_of(day)) }
+pub fn render(day: Day, precision: Precision) -> Text { lay_out(rows_of(day, precision)) }
 
-pub fn render_run(run: Run, sheet: Sheet, cuts: [LargeCut]) -> Text {
-  lay_out(run_rows(run, sheet, cuts) + limit_rows(run, sheet))
+pub fn render_run(run: Run, sheet: Sheet, cuts: [LargeCut], precision: Precision) -> Text {
+  lay_out(run_rows(run, sheet, cuts, precision) + limit_rows(run, sheet))
 }
 
 fn lay_out(take rows: List<Row>) -> Text {
@@ -45,13 +46,13 @@ fn heading_row() -> Row {
   }
 }
 
-fn rows_of(day: Day) -> List<Row> {
+fn rows_of(day: Day, precision: Precision) -> List<Row> {
   // The foot has the proved figures, and a total that leaves out a cut never passes for the whole.
   claim if any each in day.results { each.outcome is :planned(_) } {
     result is [.., waste, labor, total]
-      and waste.weight == kilograms_text(day.totals.waste_grams)
+      and shows(waste.weight, day.totals.waste_grams, precision)
       and labor.value == cost_text(day.totals.labor)
-      and total.weight == kilograms_text(summarize(day.totals).total_grams)
+      and shows(total.weight, summarize(day.totals).total_grams, precision)
       and total.value == summarize(day.totals).total_value.text()
       and total.note.is_empty() == every each in day.results { each.outcome is :planned(_) }
   }
@@ -59,23 +60,28 @@ fn rows_of(day: Day) -> List<Row> {
   var rows: List<Row> = [heading_row()]
   for each in day.results {
     rows.push(Row {})
-    add_outcome(edit rows, each.cut.piece.name, each.cut.weight, each.outcome)
+    add_outcome(
+      edit rows,
+      each.cut.piece.name,
+      Reading(each.cut.weight.units, precision),
+      each.outcome,
+    )
   }
 
   planned_count = day.results.count(each => each.outcome is :planned(_))
   if planned_count > 0 {
-    add_summary(edit rows, day.totals, is_complete: planned_count == day.results.size)
+    add_summary(edit rows, day.totals, precision, is_complete: planned_count == day.results.size)
   }
 
   rows
 }
 
-fn run_rows(run: Run, sheet: Sheet, cuts: [LargeCut]) -> List<Row> {
+fn run_rows(run: Run, sheet: Sheet, cuts: [LargeCut], precision: Precision) -> List<Row> {
   claim if any batch in run.batches { batch.outcome is :planned(_) } {
     result is [.., waste, labor, total]
-      and waste.weight == kilograms_text(run.totals.waste_grams)
+      and shows(waste.weight, run.totals.waste_grams, precision)
       and labor.value == cost_text(run.totals.labor)
-      and total.weight == kilograms_text(summarize(run.totals).total_grams)
+      and shows(total.weight, summarize(run.totals).total_grams, precision)
       and total.value == summarize(run.totals).total_value.text()
       and total.note.is_empty() == every batch in run.batches { batch.outcome is :planned(_) }
   }
@@ -84,22 +90,27 @@ fn run_rows(run: Run, sheet: Sheet, cuts: [LargeCut]) -> List<Row> {
   for batch in run.batches {
     lot = sheet.lots[batch.lot]
     rows.push(Row {})
-    rows.push(batch_row(batch, lot))
-    add_outcome(edit rows, cuts[lot.cut].piece.name, lot.weight, batch.outcome)
+    rows.push(batch_row(batch, lot, precision))
+    add_outcome(
+      edit rows,
+      cuts[lot.cut].piece.name,
+      Reading(lot.weight.units, precision),
+      batch.outcome,
+    )
   }
 
   planned_count = run.batches.count(batch => batch.outcome is :planned(_))
   if planned_count > 0 {
-    add_summary(edit rows, run.totals, is_complete: planned_count == run.batches.size)
+    add_summary(edit rows, run.totals, precision, is_complete: planned_count == run.batches.size)
   }
 
   rows
 }
 
-fn batch_row(batch: Batch, lot: Lot) -> Row {
+fn batch_row(batch: Batch, lot: Lot, precision: Precision) -> Row {
   Row {
     label: "LOT {(batch.lot + 1).with_commas()}: {count_text(batch.count, lot.count)}",
-    weight: kilograms_text(i128(lot.weight.units) * batch.count),
+    weight: Reading(i128(lot.weight.units) * batch.count, precision).text(),
     value: if batch.outcome is :planned(plan) { plan.value.times(batch.count).text() } else { "" },
   }
 }
@@ -120,43 +131,41 @@ fn limit_row(limit: Limit, used: Int) -> Row {
 
 fn count_text(part: Int, whole: Int) -> Text { "{part.with_commas()} of {whole.with_commas()}" }
 
-fn add_outcome(edit rows: List<Row>, name: Name, weight: Weight, outcome: Outcome) {
+fn add_outcome(edit rows: List<Row>, name: Name, weight: Reading, outcome: Outcome) {
   match outcome {
-    :planned(decision) => add_decision(edit rows, decision, depth: 0)
+    :planned(decision) => add_decision(edit rows, decision, weight, depth: 0)
     :unpriced(_) => rows.push(unplanned_row(name, weight, "a price is missing"))
     :no_method_left => rows.push(unplanned_row(name, weight, "no method is left"))
   }
 }
 
-fn unplanned_row(name: Name, weight: Weight, reason: Str) -> Row {
+fn unplanned_row(name: Name, weight: Reading, reason: Str) -> Row {
   Row { ..weighed_row(name, weight, depth: 0), note: "NOT PLANNED: {reason}" }
 }
 
-fn add_decision(edit rows: List<Row>, decision: Decision, depth: Int) {
+fn add_decision(edit rows: List<Row>, decision: Decision, weight: Reading, depth: Int) {
   method = decision.method()
-  rows.push(Row {
-    ..weighed_row(decision.name, decision.weight, depth),
-    value: decision.value.text(),
-  })
+  rows.push(Row { ..weighed_row(decision.name, weight, depth), value: decision.value.text() })
 
   rows.push(Row {
     label: indented("method {method.method.text}", depth + 1),
     note: margin_note(decision),
   })
 
-  for portion in method.portions { add_portion(edit rows, portion, depth + 2) }
+  weights = weight.split(method.portions.map(portion => i128(portion.weight.units)))
+  for at, portion in method.portions { add_portion(edit rows, portion, weights[at], depth + 2) }
   rows.push(Row { label: indented("labor", depth + 2), value: cost_text(method.labor) })
 }
 
-fn add_portion(edit rows: List<Row>, portion: Portion, depth: Int) {
+fn add_portion(edit rows: List<Row>, portion: Portion, weight: Reading, depth: Int) {
   match portion.fate {
     :sell(name, price) => rows.push(Row {
-      ..weighed_row(name, portion.weight, depth),
+      ..weighed_row(name, weight, depth),
       price: rate_text(price),
       value: portion.value().text(),
     })
-    :discard(name) => rows.push(weighed_row(name, portion.weight, depth))
-    :divide(decision) => add_decision(edit rows, decision, depth)
+    :discard(name) => rows.push(weighed_row(name, weight, depth))
+    :divide(decision) => add_decision(edit rows, decision, weight, depth)
   }
 }
 
@@ -168,35 +177,39 @@ fn margin_note(decision: Decision) -> Text {
   "{lead} over {margin.runner_up.text}"
 }
 
-fn add_summary(edit rows: List<Row>, totals: Totals, is_complete: Bool) {
+fn add_summary(edit rows: List<Row>, totals: Totals, precision: Precision, is_complete: Bool) {
   summary = summarize(totals)
-  add_section(edit rows, "PRODUCTS", summary.products)
-  add_section(edit rows, "TRIM POOLS", summary.trim)
+  total = Reading(summary.total_grams, precision)
+  [products, trim, waste] = total.split([
+    summary.products.grams,
+    summary.trim.grams,
+    totals.waste_grams,
+  ]) else panic("each part has a reading")
+
+  add_section(edit rows, "PRODUCTS", summary.products, products)
+  add_section(edit rows, "TRIM POOLS", summary.trim, trim)
   rows.push(Row {})
-  rows.push(Row { label: "WASTE", weight: kilograms_text(totals.waste_grams) })
+  rows.push(Row { label: "WASTE", weight: waste.text() })
   rows.push(Row { label: "LABOR", value: cost_text(totals.labor) })
   rows.push(Row {
     label: "TOTAL",
-    weight: kilograms_text(summary.total_grams),
+    weight: total.text(),
     value: summary.total_value.text(),
     note: if is_complete { "" } else { "INCOMPLETE: only the planned cuts" },
   })
 }
 
-fn add_section(edit rows: List<Row>, heading: Str, section: Section) {
+fn add_section(edit rows: List<Row>, heading: Str, section: Section, weight: Reading) {
   if section.pools.is_empty() { return }
 
   rows.push(Row {})
-  rows.push(Row {
-    label: heading,
-    weight: kilograms_text(section.grams),
-    value: section.value.text(),
-  })
+  rows.push(Row { label: heading, weight: weight.text(), value: section.value.text() })
 
-  for pool in section.pools {
+  weights = weight.split(section.pools.map(pool => pool.grams))
+  for at, pool in section.pools {
     rows.push(Row {
       label: indented(pool.name.text, 1),
-      weight: kilograms_text(pool.grams),
+      weight: weights[at].text(),
       price: rate_text(pool.price),
       value: pool.value.text(),
     })
@@ -205,8 +218,8 @@ fn add_section(edit rows: List<Row>, heading: Str, section: Section) {
 
 fn cost_text(cost: Money) -> Text { Money.zero().minus(cost).text() }
 
-fn weighed_row(name: Name, weight: Weight, depth: Int) -> Row {
-  Row { label: indented(name.text, depth), weight: kilograms_text(weight.units) }
+fn weighed_row(name: Name, weight: Reading, depth: Int) -> Row {
+  Row { label: indented(name.text, depth), weight: weight.text() }
 }
 
 fn indented(text: Str, depth: Int) -> Text { "  ".repeat(depth) + text }
