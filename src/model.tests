@@ -2,6 +2,7 @@
 // model shares no code with the program. Its money is in ten-millionths.
 import random { Rng }
 import server/scenarios { CommandResult, run_command, write_file }
+import ./floor_copy { check_tenths }
 import ./main
 import ./samples { Cut, Mention, Numbers, Part, Recipe, decimal, goods, tidy }
 
@@ -245,17 +246,19 @@ fn compare_with_model(seed: u64, numbers: Numbers, left_out: Int) {
   file = samples.written(edit rng, cuts)
   prices_text = price_list(edit rng, prices)
 
-  var seen = CommandResult {}
+  var seen = CommandResult {}, in_tenths = CommandResult {}
   scenarios.run(main.main, autostart: false, () => {
     write_file("spec", file.text)
     write_file("prices", prices_text)
     seen = run_command("plan spec prices")
+    in_tenths = run_command("plan spec prices --tenths")
   })
 
   errors = expected_errors(file.mentions, prices)
   expect seen.stderr == errors
   expect seen.exit_code == if errors.is_empty() { 0 } else { 3 }
   expect seen.stdout.lines().map(row => without_padding(row)) == expected_rows(cuts, prices)
+  check_tenths(seen, in_tenths)
 }
 
 test "the printed plan is the best of all combinations" with scenarios {
@@ -429,12 +432,13 @@ fn compare_run_with_model(seed: u64, numbers: Numbers, left_out: Int) {
   prices = random_prices(edit rng, numbers, left_out)
   file = samples.written(edit rng, cuts)
 
-  var seen = CommandResult {}
+  var seen = CommandResult {}, in_tenths = CommandResult {}
   scenarios.run(main.main, autostart: false, () => {
     write_file("spec", file.text)
     write_file("prices", price_list(edit rng, prices))
     write_file("sheet", sheet_text(edit rng, cuts, lots, limits))
     seen = run_command("run spec prices sheet")
+    in_tenths = run_command("run spec prices sheet --tenths")
   })
 
   (rows, exit_code) = expected_run(cuts, lots, limits, prices)
@@ -442,6 +446,7 @@ fn compare_run_with_model(seed: u64, numbers: Numbers, left_out: Int) {
   expect seen.stderr == expected_errors(mentions, prices)
   expect seen.stdout.lines().map(row => without_padding(row)) == rows
   expect seen.exit_code == exit_code
+  check_tenths(seen, in_tenths)
 }
 
 test "a run is the same as planning its carcasses one by one" with scenarios {

@@ -281,3 +281,48 @@ test "the help mentions the option" with scenarios {
   result = run_with(each("--help", "plan --help", "run --help"), rib, rib_prices)
   expect result.exit_code == 0 and result.stdout.contains("--tenths")
 }
+
+test "a method's shares add up to the piece as it's shown, and so does the summary" with scenarios {
+  cuts = """
+    chuck: 10.04 kg
+      method seamed: labor 0
+        blade: 33.3%
+        roll: 33.4%
+          method steaks: labor 0
+            steak: 98.7%
+            trim A: 0.6%
+            waste: 0.7%
+        neck: 33.3%
+    """
+  prices = "product,price\nblade,1\nneck,1\nsteak,1\ntrim A,1\n"
+  expect run_with("plan spec prices --tenths", cuts, prices) == CommandResult {
+    stdout: """
+      CUTTING INSTRUCTIONS    kg  per kg  value  margin
+
+      chuck                 10.0          10.02
+        method seamed                            only method
+          blade              3.3    1.00   3.34
+          roll               3.4           3.33
+            method steaks                        only method
+              steak          3.3    1.00   3.31
+              trim A         0.0    1.00   0.02
+              waste          0.1
+              labor                        0.00
+          neck               3.3    1.00   3.34
+          labor                            0.00
+
+      PRODUCTS              10.0          10.00
+        blade                3.4    1.00   3.34
+        neck                 3.3    1.00   3.34
+        steak                3.3    1.00   3.31
+
+      TRIM POOLS             0.0           0.02
+        trim A               0.0    1.00   0.02
+
+      WASTE                  0.0
+      LABOR                                0.00
+      TOTAL                 10.0          10.02
+
+      """,
+  }
+}
