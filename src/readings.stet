@@ -14,9 +14,14 @@ pub type Reading {
   pub readonly steps: i128,
   pub readonly precision: Precision,
 }
+  // What's shown is the true weight, or in tenths, less than 0.1 kg from it.
+  claim if @precision is :grams { @steps == @grams } else { -100 < 100 * @steps - @grams < 100 }
 
 // Rounds to the nearest step, with half a step going up.
 pub fn Reading.new(grams: i128, precision: Precision) -> Reading {
+  claim result.grams == grams and result.precision == precision
+  claim if precision is :tenths and grams >= 0 { -50 < 100 * result.steps - grams <= 50 }
+
   steps = grams.div_round(precision.step, :half_up) else panic("a step isn't zero")
   Reading { grams, steps, precision }
 }
@@ -25,31 +30,90 @@ pub fn Reading.new(grams: i128, precision: Precision) -> Reading {
 // add up to it. So each is rounded down, and the spare steps go to those that lost most, and then
 // to the earlier ones.
 pub fn Reading.split(self, parts: [i128]) -> List<Reading> {
+  proved require parts.sum() == @grams
+
+  claim result.size == parts.size
+  claim every at, part in result { part.grams == parts[at] and part.precision == @precision }
+  claim result.sum(part => part.steps) == @steps
+
   step = @precision.step
   losses = parts.map(grams => grams.floor_mod(step))
-  spare = @steps - parts.sum(grams => grams.floor_div(step))
+  floors = parts.map(grams => grams.floor_div(step))
+  proof losses_are_bounded(parts, floors, losses, @precision)
+  gets_spare = pick_largest(losses, @steps - floors.sum(), step)
 
-  // The parts that lost more than this get a step, and so do the first few that lost just this.
-  var cutoff = step
-  while losses.count(loss => loss >= cutoff) < spare { cutoff -= 1 }
-
-  var left_for_ties = spare - losses.count(loss => loss > cutoff), readings = List<Reading>()
+  var readings = List<Reading>()
   for at, grams in parts {
-    var steps = grams.floor_div(step)
-    if losses[at] > cutoff {
-      steps += 1
-    } else if losses[at] == cutoff and left_for_ties > 0 {
-      steps += 1
-      left_for_ties -= 1
-    }
+    invariant readings.sum(part => part.steps)
+      == floors[..at].sum() + gets_spare[..at].count(gets => gets)
 
+    steps = floors[at] + Int(gets_spare[at])
     readings.push(Reading { grams, steps, precision: @precision })
   }
 
   readings
 }
 
+// Each part loses less than a step, so there are never more spare steps than parts that lost some.
+proof fn losses_are_bounded(parts: [i128], floors: [i128], losses: [i128], precision: Precision) {
+  require floors.size == parts.size and losses.size == parts.size
+  require every at in 0..parts.size {
+    parts[at] == precision.step * floors[at] + losses[at] and 0 <= losses[at] < precision.step
+  }
+
+  claim 0
+    <= parts.sum() - precision.step * floors.sum()
+    <= precision.step * losses.count(loss => loss > 0)
+
+  last = parts.size - 1
+  if last >= 0 {
+    losses_are_bounded(parts[..last], floors[..last], losses[..last], precision)
+  }
+}
+
+// Marks the `count` largest losses, and of equal ones, the earlier.
+fn pick_largest(losses: [i128], count: i128, step: i128) -> List<Bool> {
+  proved require 0 <= count <= losses.count(loss => loss > 0)
+  proved require step > 0 and every loss in losses { loss < step }
+
+  claim result.size == losses.size and result.count(is_picked => is_picked) == count
+  claim every at, is_picked in result {
+    if is_picked { losses[at] > 0 }
+  }
+
+  // All that are above this are picked, and so are the first few that equal it.
+  var cutoff = step
+  while losses.count(loss => loss >= cutoff) < count {
+    invariant cutoff > 0 and losses.count(loss => loss > cutoff) <= count
+
+    cutoff -= 1
+  }
+
+  var left_for_ties = count - losses.count(loss => loss > cutoff), picks = List<Bool>()
+  for at, loss in losses {
+    invariant picks.size == at and every i in 0..at {
+      if picks[i] { losses[i] > 0 }
+    }
+
+    invariant picks.count(is_picked => is_picked)
+        + left_for_ties
+        + losses[at..].count(each => each > cutoff)
+      == count
+    invariant 0
+      <= left_for_ties
+      <= losses[at..].count(each => each >= cutoff) - losses[at..].count(each => each > cutoff)
+
+    wins_tie = loss == cutoff and left_for_ties > 0
+    if wins_tie { left_for_ties -= 1 }
+    picks.push(loss > cutoff or wins_tie)
+  }
+
+  picks
+}
+
 pub fn Reading.text(self) -> Text {
+  claim shows(result, @grams, @precision)
+
   match @precision {
     :grams => kilograms_text(@steps)
     :tenths => tenths_text(@steps)

@@ -1,6 +1,6 @@
 // Lays out the plans as cutting instructions.
 import unicode
-import ./amounts { Money, rate_text }
+import ./amounts { Money, Weight, rate_text }
 import ./batches { Batch, Run }
 import ./day { Day }
 import ./names { Name }
@@ -60,12 +60,7 @@ fn rows_of(day: Day, precision: Precision) -> List<Row> {
   var rows: List<Row> = [heading_row()]
   for each in day.results {
     rows.push(Row {})
-    add_outcome(
-      edit rows,
-      each.cut.piece.name,
-      Reading(each.cut.weight.units, precision),
-      each.outcome,
-    )
+    add_outcome(edit rows, each.cut.piece.name, each.cut.weight, each.outcome, precision)
   }
 
   planned_count = day.results.count(each => each.outcome is :planned(_))
@@ -91,12 +86,7 @@ fn run_rows(run: Run, sheet: Sheet, cuts: [LargeCut], precision: Precision) -> L
     lot = sheet.lots[batch.lot]
     rows.push(Row {})
     rows.push(batch_row(batch, lot, precision))
-    add_outcome(
-      edit rows,
-      cuts[lot.cut].piece.name,
-      Reading(lot.weight.units, precision),
-      batch.outcome,
-    )
+    add_outcome(edit rows, cuts[lot.cut].piece.name, lot.weight, batch.outcome, precision)
   }
 
   planned_count = run.batches.count(batch => batch.outcome is :planned(_))
@@ -131,19 +121,31 @@ fn limit_row(limit: Limit, used: Int) -> Row {
 
 fn count_text(part: Int, whole: Int) -> Text { "{part.with_commas()} of {whole.with_commas()}" }
 
-fn add_outcome(edit rows: List<Row>, name: Name, weight: Reading, outcome: Outcome) {
+fn add_outcome(
+  edit rows: List<Row>,
+  name: Name,
+  weight: Weight,
+  outcome: Outcome,
+  precision: Precision,
+) {
   match outcome {
-    :planned(decision) => add_decision(edit rows, decision, weight, depth: 0)
-    :unpriced(_) => rows.push(unplanned_row(name, weight, "a price is missing"))
-    :no_method_left => rows.push(unplanned_row(name, weight, "no method is left"))
+    :planned(decision) =>
+      add_decision(edit rows, decision, Reading(decision.weight.units, precision), depth: 0)
+    :unpriced(_) => rows.push(unplanned_row(name, weight, precision, "a price is missing"))
+    :no_method_left => rows.push(unplanned_row(name, weight, precision, "no method is left"))
   }
 }
 
-fn unplanned_row(name: Name, weight: Reading, reason: Str) -> Row {
-  Row { ..weighed_row(name, weight, depth: 0), note: "NOT PLANNED: {reason}" }
+fn unplanned_row(name: Name, weight: Weight, precision: Precision, reason: Str) -> Row {
+  Row {
+    ..weighed_row(name, Reading(weight.units, precision), depth: 0),
+    note: "NOT PLANNED: {reason}",
+  }
 }
 
 fn add_decision(edit rows: List<Row>, decision: Decision, weight: Reading, depth: Int) {
+  proved require weight.grams == decision.weight.units
+
   method = decision.method()
   rows.push(Row { ..weighed_row(decision.name, weight, depth), value: decision.value.text() })
 
@@ -158,6 +160,8 @@ fn add_decision(edit rows: List<Row>, decision: Decision, weight: Reading, depth
 }
 
 fn add_portion(edit rows: List<Row>, portion: Portion, weight: Reading, depth: Int) {
+  proved require weight.grams == portion.weight.units
+
   match portion.fate {
     :sell(name, price) => rows.push(Row {
       ..weighed_row(name, weight, depth),
@@ -200,6 +204,8 @@ fn add_summary(edit rows: List<Row>, totals: Totals, precision: Precision, is_co
 }
 
 fn add_section(edit rows: List<Row>, heading: Str, section: Section, weight: Reading) {
+  proved require weight.grams == section.grams
+
   if section.pools.is_empty() { return }
 
   rows.push(Row {})
