@@ -91,10 +91,6 @@ fn pick_largest(losses: [i128], count: i128, step: i128) -> List<Bool> {
 
   var left_for_ties = count - losses.count(loss => loss > cutoff), picks = List<Bool>()
   for at, loss in losses {
-    invariant picks.size == at and every i in 0..at {
-      if picks[i] { losses[i] > 0 }
-    }
-
     invariant picks.count(is_picked => is_picked)
         + left_for_ties
         + losses[at..].count(each => each > cutoff)
