@@ -89,3 +89,20 @@ expect_run many.cuts \
 # Once the method at the bottom of 1,000 levels closes, it's best to mince at the top.
 printf 'lot cut: 3\nlimit product 998: pare: 1\n' > sheet
 expect_run deep.cuts '2 TOTAL 30.000 130.00 product 998: pare 1 of 1 used'
+
+# One method has 50,000 shares of a gram. In tenths, 500 of them make up the 50 kg, and so do 500 of
+# the products in the summary.
+awk 'BEGIN {
+  print "cut: 50 kg\n method dice: labor 0"
+  for (i = 0; i < 50000; i++) print "  product " i ": 0.002%"
+}' > fine.cuts
+timeout 30 "$PROGRAM" plan fine.cuts prices.csv --tenths > out
+outcome="$(grep -c ' 0\.1 ' out) $(grep -c ' 0\.0 ' out) $(tail -n 1 out | tr -s ' ')"
+[ "$outcome" = '1000 99000 TOTAL 50.0 500.00' ] || { echo "in tenths, got '$outcome'"; exit 1; }
+
+# The tenths are handed down through all 1,000 levels, for a million carcasses.
+echo 'lot cut: 1000000 x 10.049 kg' > sheet
+timeout 30 "$PROGRAM" run deep.cuts prices.csv sheet --tenths > out
+outcome="$(grep -c ' 10\.0 ' out) $(tail -n 1 out | tr -s ' ')"
+[ "$outcome" = '1001 TOTAL 10,049,000.0 90,490,000.00' ] \
+  || { echo "a deep run in tenths got '$outcome'"; exit 1; }
