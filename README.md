@@ -1,6 +1,6 @@
 # cutplan
 
-Reads the alternative ways to divide a carcass, checks that their yields add up, and prints the most valuable cutting plan at the day's prices. It also plans [a day's run](#a-days-run) of many carcasses, with limits on methods.
+Reads the alternative ways to divide a carcass, checks that their yields add up, and prints the most valuable cutting plan at the day's prices. It also plans [a day's run](#a-days-run) of many carcasses, with limits on methods. With `--tenths`, it shows the weights [as the floor's scales read](#weights-in-tenths).
 
     stet build -o tmp/cutplan
     tmp/cutplan check examples/hindquarter.cuts
@@ -133,6 +133,25 @@ A lot's consecutive carcasses with the same instructions are one **batch**. Its 
 
 Time and memory grow with the number of batches and the size of their cuts' trees, and not with the number of carcasses. A thousand lots of a million full loins take under 0.1 s. A thousand lots of a single cut that's 3,000 lines long take about a second and 600 MB.
 
+## Weights in tenths
+
+    tmp/cutplan plan examples/hindquarter.cuts examples/prices.csv --tenths
+
+`--tenths` shows every weight in the `kg` column to 0.1 kg. It may stand anywhere after `plan` or `run`, and `check` doesn't take it. The methods, money, limits, messages and exit code are the same as without it, since they still come from whole grams.
+
+    full loin             30.0          470.70
+      method boneless                           64.04 over bone-in
+        tenderloin         3.2   44.00  138.60
+        striploin          7.8          203.22
+          ...
+        sirloin           10.2   12.50  127.50
+        trim 80CL          3.1    5.20   16.38
+        waste bone         5.7
+
+Every weight is less than 0.1 kg from the true one, and **a method's shares still total the weight that's shown for their piece.** So a share isn't always at its nearest tenth. The tenderloin and the trim above both weigh 3.150 kg, and rounding both up would make 30.1 kg. A share that comes out as `0.0` keeps its row.
+
+A batch's row and the summary start from the true weights, and not from the tenths in the instructions. The summary adds up within itself in the same way as a method. So its figures can differ from what the instructions' tenths come to, even for a product that has only one row. Here it shows 3.1 for the tenderloin.
+
 ## How sure is it?
 
 ### Proved
@@ -171,6 +190,11 @@ A day's run:
 - Each name that lacks a price under the lots' cuts gets one message, whether its method is open or closed, and no other name does.
 - If the table is written out, the exit code is 3 exactly when a price held up a batch, and 4 exactly when none did and a batch had no method left. If writing it fails, the code is neither.
 
+Weights in tenths:
+- A weight that's rounded or shared out is less than 0.1 kg from the true one. Without `--tenths`, it's the true one.
+- The tenths of a chosen method's shares total those of their piece, at every depth. So do the pools' under PRODUCTS and under TRIM POOLS, and those two with WASTE make up TOTAL.
+- What's said above of the missing-price messages and exit codes 3 and 4 holds with the option too.
+
 The proofs are about runs that finish, so they don't rule out running out of memory or stack. They follow WASTE, LABOR and TOTAL as far as the amounts that their rows are written from, and the other figures as far as the plan and the summary that the table is made from.
 
 ### Only tested
@@ -182,8 +206,9 @@ The proofs are about runs that finish, so they don't rule out running out of mem
 - That a price list with no mistakes is accepted, and that one with a mistake ends the run with no plan.
 - Reading a sheet's names and numbers, finding the cut that a lot names, and which sheets are refused.
 - That a batch is never split without need, and the counts, weight and value in its row.
-- Which shares get the spare grams.
+- Which shares get the spare grams, and the spare tenths.
+- That each row shows the tenths that were worked out for it, and that `--tenths` changes nothing else that's printed.
 - The messages' wording, the line at which a missing price is reported, and the other exit codes.
 - Writing numbers as text, the minus sign on labor, the table's other cells, and laying it out and printing it.
 
-The tests draw specifications of up to three large cuts, with weights to the gram, names typed in several ways and some prices left out. They compare all that the command prints, apart from the padding of its columns, with a model that tries every combination of methods. They also check that a drawn specification reads back as it was written, and that a damaged one is either refused or keeps every line at its depth. They comment out each piece in turn, which has to be refused, and each whole cut and method, which has to be the same as deleting it. They price a share under names that are waste or only look like it, and the price has to be either refused or counted. They draw sheets of up to four lots with limits, and compare all that `run` prints with a model that takes the carcasses one by one. Scripts run the built program on 50,000 cuts, on 50,000 prices for waste, on 1,000 levels of nesting and on up to 50,000 lots of a million, and with a full disk and a closed pipe.
+The tests draw specifications of up to three large cuts, with weights to the gram, names typed in several ways and some prices left out. They compare all that the command prints, apart from the padding of its columns, with a model that tries every combination of methods. They also check that a drawn specification reads back as it was written, and that a damaged one is either refused or keeps every line at its depth. They comment out each piece in turn, which has to be refused, and each whole cut and method, which has to be the same as deleting it. They price a share under names that are waste or only look like it, and the price has to be either refused or counted. They draw sheets of up to four lots with limits, and compare all that `run` prints with a model that takes the carcasses one by one. Each drawn plan and run is printed again with `--tenths`, where only the weights may differ, by less than 0.1 kg, and every method and the summary have to add up as they're printed. Scripts run the built program on 50,000 cuts, on 50,000 prices for waste, on a method of 50,000 shares, on 1,000 levels of nesting and on up to 50,000 lots of a million, and with a full disk and a closed pipe.
