@@ -192,7 +192,7 @@ A day's run:
 
 Weights in tenths:
 - A weight that's rounded or shared out is less than 0.1 kg from the true one. Without `--tenths`, it's the true one.
-- The tenths of a chosen method's shares total those of their piece, at every depth. So do the pools' under PRODUCTS and under TRIM POOLS, and those two with WASTE make up TOTAL.
+- When a weight's tenths are shared out among its parts, none is lost or gained. That the table is written from those shares, for every method and in the summary, is only tested.
 - What's said above of the missing-price messages and exit codes 3 and 4 holds with the option too.
 
 The proofs are about runs that finish, so they don't rule out running out of memory or stack. They follow WASTE, LABOR and TOTAL as far as the amounts that their rows are written from, and the other figures as far as the plan and the summary that the table is made from.
@@ -207,7 +207,7 @@ The proofs are about runs that finish, so they don't rule out running out of mem
 - Reading a sheet's names and numbers, finding the cut that a lot names, and which sheets are refused.
 - That a batch is never split without need, and the counts, weight and value in its row.
 - Which shares get the spare grams, and the spare tenths.
-- That each row shows the tenths that were worked out for it, and that `--tenths` changes nothing else that's printed.
+- That `--tenths` changes nothing else that's printed.
 - The messages' wording, the line at which a missing price is reported, and the other exit codes.
 - Writing numbers as text, the minus sign on labor, the table's other cells, and laying it out and printing it.
 
