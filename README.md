@@ -156,13 +156,15 @@ A batch's row and the summary start from the true weights, and not from the tent
 
 ### Proved
 
+The proofs cover working out the plan and its summary. That the printed table shows them faithfully, with the chosen method and each figure in its own row, is only tested. The proofs are about runs that finish, so they don't rule out running out of memory or stack.
+
 Reading the specification:
 - If it's accepted, each line that isn't blank or a comment becomes one cut, method or share, in order. Each has the weight, labor or percentage that was read from its own line.
 - If it's refused, there's at least one problem to report.
 - Every method's shares total 100%.
 
 Reading the price list:
-- If it's accepted, each row that was read with a waste name has a blank price, or one that reads as 0.
+- If it's accepted, every price that was read for waste is blank or 0.
 
 Planning, for any tree of methods and any prices once they've been read:
 - A method's weights total exactly the weight of its piece, and each is less than a gram from its share.
@@ -175,30 +177,30 @@ Missing prices:
 - Once both files are accepted, `plan` writes one message for each name that lacks a price, under any cut, and none for any other name. If the plan is written out, the exit code is 3 exactly when there is such a name. If writing it fails, the code isn't 3.
 
 The summary, over all the planned cuts:
-- Each pool weighs what the chosen methods yield under its name, and is worth that weight at its listed price.
-- Each pool is listed once, and PRODUCTS and TRIM POOLS are each the sum of their pools.
+- Each product and each grade of trim weighs what the chosen methods yield of it, and is worth that weight at its listed price.
+- Each is listed once, and PRODUCTS and TRIM POOLS are each the sum of what's listed under them.
 - WASTE is the chosen methods' waste, and LABOR is their labor.
 - TOTAL is the weight of the planned cuts, and the sum of their values. It has a note exactly when a cut was left out.
-- Rounding money gives the nearest cent, with half a cent going away from zero. That the printed amounts go through it is only tested.
+- These sums are exact before money is rounded, so a printed column can differ from its total by a few cents. Rounding gives the nearest cent, with half a cent going away from zero.
 
 A day's run:
 - An accepted sheet has as many lots and limits as it has lines that aren't blank or comments.
-- No more carcasses are in batches that use a method than its limit allows, and the count that's kept of what's left is true. Printing that as the number used is only tested.
+- No more carcasses use a method than its limit allows, and they're counted correctly.
 - Each lot's batches add up to its count, and the batches are in the sheet's order.
-- Each batch is planned at its lot's weight, from just the methods that the earlier batches left open, and all that's said under Planning holds for those methods. It has no method left exactly when none of its cut's is open, and is held up exactly when an open method needs a missing price.
+- Each batch is planned at its lot's weight, from just the methods that the earlier batches left open. All that's said under Planning holds for those methods.
+- A batch is left unplanned exactly when its cut has no open method, or an open method needs a missing price.
 - What's said of the summary holds for all the planned carcasses, each with its own labor.
 - Each name that lacks a price under the lots' cuts gets one message, whether its method is open or closed, and no other name does.
 - If the table is written out, the exit code is 3 exactly when a price held up a batch, and 4 exactly when none did and a batch had no method left. If writing it fails, the code is neither.
 
 Weights in tenths:
-- A weight that's rounded or shared out is less than 0.1 kg from the true one. Without `--tenths`, it's the true one.
-- When a weight's tenths are shared out among its parts, none is lost or gained. That the table is written from those shares, for every method and in the summary, is only tested.
+- A weight that's worked out in tenths is less than 0.1 kg from the true one.
+- When a weight's tenths are shared out among its parts, none is lost or gained.
 - What's said above of the missing-price messages and exit codes 3 and 4 holds with the option too.
-
-The proofs are about runs that finish, so they don't rule out running out of memory or stack. They follow WASTE, LABOR and TOTAL as far as the amounts that their rows are written from, and the other figures as far as the plan and the summary that the table is made from.
 
 ### Only tested
 
+- That a specification with no mistakes is accepted.
 - Splitting the specification into lines, telling which are comments, and nesting them by their indents.
 - Refusing a method whose cut or piece is commented out.
 - Reading a line's name and numbers, and telling products, trimmings and waste apart by their names.
@@ -207,8 +209,8 @@ The proofs are about runs that finish, so they don't rule out running out of mem
 - Reading a sheet's names and numbers, finding the cut that a lot names, and which sheets are refused.
 - That a batch is never split without need, and the counts, weight and value in its row.
 - Which shares get the spare grams, and the spare tenths.
-- That `--tenths` changes nothing else that's printed.
+- That weights are shown in tenths with `--tenths` and to the gram without it, and that the option changes nothing else that's printed.
 - The messages' wording, the line at which a missing price is reported, and the other exit codes.
-- Writing numbers as text, the minus sign on labor, the table's other cells, and laying it out and printing it.
+- Making the table from the plan and printing it, including the rounded money, the tenths and how much of each limit was used.
 
 The tests draw specifications of up to three large cuts, with weights to the gram, names typed in several ways and some prices left out. They compare all that the command prints, apart from the padding of its columns, with a model that tries every combination of methods. They also check that a drawn specification reads back as it was written, and that a damaged one is either refused or keeps every line at its depth. They comment out each piece in turn, which has to be refused, and each whole cut and method, which has to be the same as deleting it. They price a share under names that are waste or only look like it, and the price has to be either refused or counted. They draw sheets of up to four lots with limits, and compare all that `run` prints with a model that takes the carcasses one by one. Each drawn plan and run is printed again with `--tenths`, where only the weights may differ, by less than 0.1 kg, and every method and the summary have to add up as they're printed. Scripts run the built program on 50,000 cuts, on 50,000 prices for waste, on a method of 50,000 shares, on 1,000 levels of nesting and on up to 50,000 lots of a million, and with a full disk and a closed pipe.
