@@ -17,6 +17,13 @@ pub fn Name.after(self, keyword: Str) -> Name? {
 
 pub fn Name.is_waste(self) -> Bool { @after("waste") is not none }
 
+pub fn Name.is_trim(self) -> Bool { @after("trim") is not none }
+
+// Names that match are of one kind, so no respelling turns waste or trimmings into a product.
+claim every a: Name, b: Name {
+  if a.key == b.key { a.is_waste() == b.is_waste() and a.is_trim() == b.is_trim() }
+}
+
 pub fn Name.is_empty(self) -> Bool { @text.is_empty() }
 
 // Stands for the methods of one name, under every piece or large cut of one name.

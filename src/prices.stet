@@ -20,6 +20,13 @@ pub fn parse(text: Str) -> Prices {
     }
   }
 
+  // Nor does a share of waste match any price but 0, however either of them is spelled.
+  claim if succeeds {
+    every share: Name {
+      if share.is_waste() and result.get(share.key) is some(price) { price == 0 }
+    }
+  }
+
   var prices = Prices(), first_lines = Map<Text, Int>(), problems = List<Problem>()
   for row in read_rows(text) {
     if row.product.is_empty() {

@@ -137,4 +137,4 @@ fn Totals.add_portion(edit self, portion: Portion, count: Count) {
   }
 }
 
-pub fn Pool.is_trim(self) -> Bool { @name.after("trim") is not none }
+pub fn Pool.is_trim(self) -> Bool { @name.is_trim() }
