@@ -18,6 +18,7 @@ None.
 12. Every carcass on the sheet is in exactly one batch.
 13. The methods, money, limits, messages and exit code are the same with `--tenths` as without it.
 14. Every weight that's shown is less than 0.1 kg from the true one.
+15. Respelling a name in a way that still matches it changes no method, true weight, value, count against a limit or exit code.
 
 ## Other rules
 - Of methods with equal value, the one that's listed first is chosen. The same goes for the runner-up.
@@ -28,6 +29,7 @@ None.
 - A product needs a price even if its share is 0%. A missing price is reported once, at the first line that needs it.
 - A pool is shown under its name as it's first typed in the printed instructions.
 - A price for a name that no method sells is ignored, unless it's a waste name.
+- The first word `waste` or `trim` is matched as any name is, so `waſte bone` is waste, as a share and in the price list.
 - A waste row that repeats a name, or whose price can't be read, is reported only for that.
 - A product can't be in the price list twice, and two methods of one piece can't share a name. Large cuts and shares can.
 - A large cut needs a method and a weight above 0, with up to 3 decimals. Prices and labor have up to 4, and labor can't be negative.

@@ -15,9 +15,11 @@ pub fn Name.after(self, keyword: Str) -> Name? {
   if first.lower_ascii() == keyword { Name(rest else "") } else { none }
 }
 
-pub fn Name.is_waste(self) -> Bool { @after("waste") is not none }
+pub fn Name.is_waste(self) -> Bool { @key.cut(' ').0 == "waste" }
 
-pub fn Name.is_trim(self) -> Bool { @after("trim") is not none }
+pub fn Name.is_trim(self) -> Bool { @key.cut(' ').0 == "trim" }
+
+pub fn Name.is_ungraded_trim(self) -> Bool { @key == "trim" }
 
 // Names that match are of one kind, so no respelling turns waste or trimmings into a product.
 claim every a: Name, b: Name {
@@ -35,5 +37,6 @@ pub fn MethodKey.new(piece: Name, method: Name) -> MethodKey {
 
 expect Name(" Flat \t Iron ").text == "Flat Iron"
 expect Name("ENTRECÔTE  steak").key == Name("entreco\u{302}te\u{a0}steak").key
-expect Name("Trim 80CL").after("trim") == Name("80CL")
-expect Name("trimmed loin").after("trim") is none
+expect Name("Lot rib").after("lot") == Name("rib")
+expect Name("lotus cut").after("lot") is none
+expect Name("Trim 80CL").is_trim() and not Name("trimmed loin").is_trim()

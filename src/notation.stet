@@ -217,13 +217,12 @@ fn read_output(node: Node, edit problems: List<Problem>) -> Output? {
 
   name = Name(node.label)
   is_waste = name.is_waste()
-  grade = name.after("trim")
   is_divided = not node.children.is_empty()
   if name.is_empty() {
     complain(edit problems, node, "the share has no name")
-  } else if grade is some(given) and given.is_empty() {
+  } else if name.is_ungraded_trim() {
     complain(edit problems, node, `trimmings need a grade, as in "trim 80CL"`)
-  } else if is_divided and (is_waste or grade is not none) {
+  } else if is_divided and (is_waste or name.is_trim()) {
     complain(edit problems, node, "waste and trimmings can't be divided further")
   } else if is_divided {
     return :piece(try read_piece(node, name, edit problems))

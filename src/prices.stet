@@ -14,9 +14,7 @@ pub fn parse(text: Str) -> Prices {
   // A plan values waste at nothing, so no list is accepted that says otherwise.
   claim if succeeds {
     read_rows(text) returns rows and every row in rows {
-      if row.product.after("waste") is not none {
-        row.price.is_empty() or Rate.read(row.price) == 0
-      }
+      if row.product.is_waste() { row.price.is_empty() or Rate.read(row.price) == 0 }
     }
   }
 
