@@ -25,6 +25,134 @@ test "a price for waste is refused, however its name is spelled" with scenarios 
   }
 }
 
+test "a limit covers a piece whatever its spacing" with scenarios {
+  spec_text = """
+    full loin: 10 kg
+      method boneless: labor 0
+        striploin: 100%
+          method steaks: labor 0
+            strip steak: 100%
+          method whole: labor 0
+            roast: 100%
+    short loin: 10 kg
+      method boneless: labor 0
+        strip loin: 100%
+          method steaks: labor 0
+            strip steak: 100%
+          method whole: labor 0
+            roast: 100%
+    """
+  price_rows = "strip steak,30\nroast,20\n"
+  sheet_text = "lot full loin: 5\nlot short loin: 5\nlimit striploin: steaks: 2\n"
+  expect run_with("run spec prices sheet", spec_text, price_rows, sheet_text) == CommandResult {
+    stdout: """
+      CUTTING INSTRUCTIONS       kg  per kg     value  margin
+
+      LOT 1: 2 of 5          20.000            600.00
+      full loin              10.000            300.00
+        method boneless                                only method
+          striploin          10.000            300.00
+            method steaks                              100.00 over whole
+              strip steak    10.000   30.00    300.00
+              labor                              0.00
+          labor                                  0.00
+
+      LOT 1: 3 of 5          30.000            600.00
+      full loin              10.000            200.00
+        method boneless                                only method
+          striploin          10.000            200.00
+            method whole                               only method
+              roast          10.000   20.00    200.00
+              labor                              0.00
+          labor                                  0.00
+
+      LOT 2: 5 of 5          50.000          1,000.00
+      short loin             10.000            200.00
+        method boneless                                only method
+          strip loin         10.000            200.00
+            method whole                               only method
+              roast          10.000   20.00    200.00
+              labor                              0.00
+          labor                                  0.00
+
+      PRODUCTS              100.000          2,200.00
+        roast                80.000   20.00  1,600.00
+        strip steak          20.000   30.00    600.00
+
+      WASTE                   0.000
+      LABOR                                      0.00
+      TOTAL                 100.000          2,200.00
+
+      LIMITS
+        striploin: steaks                              2 of 2 used
+
+      """,
+  }
+}
+
+test "the only space that counts is the one after a first word trim or waste" with scenarios {
+  spec_text = """
+    loin: 20 kg
+      method boneless: labor 4
+        striploin: 30%
+        strip steak: 20%
+        trim 80 CL: 10%
+        trim 80CL: 15%
+        trim loin: 5%
+        trimloin: 5%
+        wastebone: 5%
+        waste bone: 10%
+    """
+  price_rows =
+    "strip loin,25\nstripsteak,30\ntrim 80CL,5\ntrim loin,3\ntrimloin,12\nwastebone,0.50\n"
+  expect run_with("plan spec prices", spec_text, price_rows) == CommandResult {
+    stdout: """
+      CUTTING INSTRUCTIONS      kg  per kg   value  margin
+
+      loin                  20.000          306.50
+        method boneless                             only method
+          striploin          6.000   25.00  150.00
+          strip steak        4.000   30.00  120.00
+          trim 80 CL         2.000    5.00   10.00
+          trim 80CL          3.000    5.00   15.00
+          trim loin          1.000    3.00    3.00
+          trimloin           1.000   12.00   12.00
+          wastebone          1.000    0.50    0.50
+          waste bone         2.000
+          labor                              -4.00
+
+      PRODUCTS              12.000          282.50
+        strip steak          4.000   30.00  120.00
+        striploin            6.000   25.00  150.00
+        trimloin             1.000   12.00   12.00
+        wastebone            1.000    0.50    0.50
+
+      TRIM POOLS             6.000           28.00
+        trim 80 CL           5.000    5.00   25.00
+        trim loin            1.000    3.00    3.00
+
+      WASTE                  2.000
+      LABOR                                  -4.00
+      TOTAL                 20.000          306.50
+
+      """,
+  }
+}
+
+test "names that differ only in their spaces are a repeat" with scenarios {
+  spec_text = "shank: 10 kg\n  method bone in: labor 0\n    ribeye: 100%\n"
+  expect run_with("plan spec prices", spec_text, "mince,5\nribeye,30\nrib eye,31\n")
+    == CommandResult { exit_code: 1, stderr: "prices:4: \"rib eye\" is already on line 3\n" }
+  expect run_with("check spec", spec_text + "  method bonein: labor 0\n    a: 100%", "")
+    == CommandResult { exit_code: 1, stderr: "spec:4: \"shank\" already has a method \"bonein\"\n" }
+
+  sheet_text = "lot shank: 1\nlimit shank: bone in: 1\nlimit shank: bonein: 2"
+  expect run_with("run spec prices sheet", spec_text, "ribeye,30", sheet_text) == CommandResult {
+    exit_code: 1,
+    stderr: "sheet:3: \"shank: bonein\" already has a limit on line 2\n",
+  }
+}
+
 // In these files, each name stands between < and >.
 const marked_spec = """
   <short loin>: 10 kg
