@@ -1,10 +1,11 @@
 // Checks all that the command prints against a model that tries every combination of methods. The
 // model shares no code with the program. Its money is in ten-millionths.
 import random { Rng }
+import unicode
 import server/scenarios { CommandResult, run_command, write_file }
 import ./floor_copy { check_tenths }
 import ./main
-import ./samples { Cut, Mention, Numbers, Part, Recipe, decimal, goods, tidy }
+import ./samples { Cut, Mention, Numbers, Part, Recipe, decimal, goods, piece_named, tidy }
 
 const seed_count = 300
 
@@ -23,7 +24,7 @@ type Way {
   waste: Int = 0,
   sales: List<Sale> = [],
   rows: List<Text> = [],
-  uses: List<(Text, Text)> = [],  // Each is a piece's name and a recipe's.
+  uses: List<(Int, Text)> = [],  // Each is a piece and a recipe's name.
 }
 
 fn Way.then(self, next: Way) -> Way {
@@ -95,7 +96,9 @@ fn all_ways(name: Str, recipes: [Recipe], grams: Int, prices: Prices, indent: St
     method_row = "{indent}  method {recipe.name} {margin(recipes, bests, at)}"
     for way in by_recipe[at] {
       piece_row = "{indent}{name} {kg(grams)} {money(way.value)}"
-      ways.push(Way { rows: [piece_row, method_row], uses: [(name, recipe.name)] }.then(way))
+      ways.push(
+        Way { rows: [piece_row, method_row], uses: [(piece_named(name), recipe.name)] }.then(way)
+      )
     }
   }
 
@@ -127,8 +130,9 @@ fn is_priced(recipes: [Recipe], prices: Prices) -> Bool {
 
 fn section_rows(heading: Str, members: [Int], sales: [Sale], prices: Prices) -> List<Text> {
   var rows = List<Text>(), all_grams = 0, all_value = 0
-  for good in members {
-    first = sales.first_where(sale => sale.good == good) else continue
+  firsts = members.filter_map(good => sales.first_where(sale => sale.good == good))
+  for first in firsts.sorted_by(sale => unicode.lower(sale.name)) {
+    good = first.good
     grams = sales.filter(sale => sale.good == good).sum(sale => sale.grams)
     value = grams * prices[good]
     rows.push("  {first.name} {kg(grams)} {price_text(prices[good])} {money(value)}")
@@ -164,8 +168,8 @@ fn summary_rows(day: Way, planned_grams: [Int], cut_count: Int, prices: Prices) 
     "LABOR {money(-day.labor)}",
     "TOTAL {kg(planned_grams.sum())} {money(day.value)}{note}",
   ]
-  section_rows("PRODUCTS", [0, 1, 2], day.sales, prices)
-    + section_rows("TRIM POOLS", [3, 4], day.sales, prices)
+  section_rows("PRODUCTS", [0, 1, 2, 3, 4], day.sales, prices)
+    + section_rows("TRIM POOLS", [5, 6], day.sales, prices)
     + foot
 }
 
@@ -203,7 +207,7 @@ fn small_enough_cuts(edit rng: Rng, numbers: Numbers) -> List<Cut> {
 }
 
 fn random_prices(edit rng: Rng, numbers: Numbers, left_out: Int) -> Prices {
-  var prices = Prices(), order = [0, 1, 2, 3, 4]
+  var prices = Prices(), order = List.filled_by(goods.size, good => good)
   rng.shuffle(edit order)
   for good in order[left_out..] {
     prices[good] = match numbers {
@@ -270,7 +274,7 @@ test "prices that are left out are reported, and hold up just the cuts that need
   compare_with_model(u64(each(0..seed_count)), :ragged, left_out: each(1, 3))
 }
 
-type LeftOut = Int where 0 <= it <= 5
+type LeftOut = Int where 0 <= it <= 7
 
 test "the command agrees with the model on fresh seeds" (
   seed: u64,
@@ -286,6 +290,10 @@ test "the command agrees with the model on fresh seeds" (
 type Lot { cut: Int, count: Int, grams: Int }
 type Limit { piece: Text, recipe: Text, allowed: Int, used: Int = 0 }
 
+fn Limit.covers(self, piece: Int, recipe: Str) -> Bool {
+  piece_named(@piece) == piece and @recipe == recipe
+}
+
 // Every carcass's own rows are in `way`.
 type Carcass { way: Way, exit_code: u8 }
 
@@ -293,9 +301,7 @@ fn without_closed(name: Str, recipes: [Recipe], limits: [Limit]) -> List<Recipe>
   var open = List<Recipe>()
   for recipe in recipes {
     is_used_up = limits.any(
-      limit => limit.piece == tidy(name)
-        and limit.recipe == recipe.name
-        and limit.used == limit.allowed
+      limit => limit.covers(piece_named(name), recipe.name) and limit.used == limit.allowed
     )
     parts = recipe.parts.map(part => if part.becomes is :piece(inner) {
       Part { ..part, becomes: :piece(without_closed(part.name, inner, limits)) }
@@ -323,7 +329,7 @@ fn next_carcass(cut: Cut, grams: Int, edit limits: List<Limit>, prices: Prices) 
 
   way = best_of(all_ways(tidy(cut.name), open, grams, prices, ""))
   for edit limit in limits {
-    if way.uses.has((limit.piece, limit.recipe)) { limit.used += 1 }
+    if way.uses.any(((piece, recipe)) => limit.covers(piece, recipe)) { limit.used += 1 }
   }
 
   Carcass { way, exit_code: 0 }
@@ -376,7 +382,7 @@ fn expected_run(
 // Each pair of names gets a limit or not, wherever it's found.
 fn add_random_limits(edit rng: Rng, edit limits: List<Limit>, name: Str, recipes: [Recipe]) {
   for recipe in recipes {
-    is_new = not limits.any(limit => limit.piece == tidy(name) and limit.recipe == recipe.name)
+    is_new = not limits.any(limit => limit.covers(piece_named(name), recipe.name))
     if is_new and rng.chance(0.4) {
       limits.push(Limit { piece: tidy(name), recipe: recipe.name, allowed: rng.below(6) })
     }
@@ -410,7 +416,7 @@ fn sheet_text(edit rng: Rng, cuts: [Cut], lots: [Lot], limits: [Limit]) -> Text 
 fn cuts_for_a_run(edit rng: Rng, numbers: Numbers) -> List<Cut> {
   loop {
     cuts = samples.random_cuts(edit rng, numbers)
-    are_distinct = Set.of(cuts.map(cut => cut.name)).size == cuts.size
+    are_distinct = Set.of(cuts.map(cut => piece_named(cut.name))).size == cuts.size
     if are_distinct and cuts.all(cut => way_count(cut.recipes) <= 200.0) { return cuts }
   }
 }

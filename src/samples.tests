@@ -9,16 +9,27 @@ pub data Part { name: Text, millionths: Int, becomes: Becomes }
 // A good is a position in `goods`.
 pub type Becomes = good(Int) | waste | piece(List<Recipe>)
 
-// The ways to type each good. They're in the order of a plan's summary.
+// The ways to type each good. The last two are trimmings.
 pub const goods: List<List<Text>> = [
-  ["#109 rib", "#109  RIB"],
+  ["#109 rib", "#109  RIB", "#109rib"],
   ["entrecôte", "ENTRECÔTE", "entreco\u{302}te"],
+  ["strip steak", "StripSteak"],
+  ["striploin", "Strip Loin"],
   ["trimmed loin", "Trimmed Loin"],
   ["trim 50CL", "Trim  50cl"],
-  ["trim 80CL", "TRIM 80CL", "trim\u{a0}80cl"],
+  ["trim 80CL", "TRIM 80CL", "trim\u{a0}80cl", "trim 80 CL"],
 ]
 
-const piece_names: List<Text> = ["loin", "Flat  Iron", "#112 ribeye", "trimmed loin", "wasted"]
+// The ways to type each piece.
+const pieces: List<List<Text>> = [
+  ["loin"],
+  ["Flat  Iron", "flatiron"],
+  ["#112 ribeye", "#112 rib eye"],
+  ["trimmed loin"],
+  ["wasted"],
+]
+
+const piece_names = pieces.flat_map(names => names)
 const waste_names: List<Text> = ["waste", "Waste  bone"]
 const levels = 3
 
@@ -95,6 +106,11 @@ pub fn decimal(units: Int, places: Int) -> Text {
 
 // A name as the program should print it.
 pub fn tidy(name: Str) -> Text { name.replace("\u{a0}", " ").words().list().join(" ") }
+
+// Returns the position in `pieces` of the one that has this name.
+pub fn piece_named(name: Str) -> Int {
+  pieces.find_where(names => names.any(each => tidy(each) == tidy(name))) else panic("it was drawn")
+}
 
 // A specification's text, and each line of it that names a good, in order.
 pub data File {

@@ -179,15 +179,37 @@ const marked_prices =
 
 const marked_sheet = "lot <short loin>: 2\nlot <rib eye>: 2\nlimit <rib eye>: <thin slices>: 3\n"
 
-// Each list has the ways to type one letter.
-const letters: List<List<Text>> = [["s", "S", "ſ"], ["k", "K", "\u{212a}"], ["ô", "Ô", "o\u{302}"]]
+// Each list has the ways to type one character.
+const spellings: List<List<Text>> = [
+  [" ", "  ", "\t", "\u{a0}", "\u{202f}"],
+  ["s", "S", "ſ"],
+  ["k", "K", "\u{212a}"],
+  ["ô", "Ô", "o\u{302}"],
+]
+
+fn counted_spaces(name: Str) -> (Bool, Bool) {
+  (name.starts_with("trim "), name.starts_with("waste "))
+}
+
+// Moves, adds and drops any spaces but the one after a first word trim or waste.
+fn respaced(edit rng: Rng, name: Str) -> Text {
+  loop {
+    var typed = ""
+    for char in name.replace(" ", "").chars {
+      if not typed.is_empty() and rng.chance(0.2) { typed += " " }
+      typed.push_char(char)
+    }
+
+    if counted_spaces(typed) == counted_spaces(name) { return typed }
+  }
+}
 
 // Types a name that's in lower case in another way, which has to match it.
 fn respelled(edit rng: Rng, name: Str) -> Text {
   var typed = ""
-  for char in name.chars {
-    letter = "{char}"
-    ways = letters.first_where(each => each.has(letter)) else [letter, letter.upper_ascii()]
+  for char in respaced(edit rng, name).chars {
+    plain = "{char}"
+    ways = spellings.first_where(each => each.has(plain)) else [plain, plain.upper_ascii()]
     typed += samples.pick(edit rng, ways)
   }
 
