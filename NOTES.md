@@ -27,13 +27,14 @@ None.
 - Spare grams go to the shares that lost most by rounding down, and to the earlier of two that lost the same.
 - With `--tenths`, a large cut, a batch's row and TOTAL are each rounded to the nearest tenth, with 0.05 kg going up. Their parts share out what's shown for them, from the top down, and spare tenths go as spare grams do. In the summary, TOTAL's parts are PRODUCTS, TRIM POOLS and WASTE, in that order.
 - A product needs a price even if its share is 0%. A missing price is reported once, at the first line that needs it.
-- A pool is shown under its name as it's first typed in the printed instructions.
+- Case doesn't count in the summary's order, but spaces do, so `strip steak` comes before `striploin`.
 - A price for a name that no method sells is ignored, unless it's a waste name.
-- The first word `waste` or `trim` is matched as any name is, so `waſte bone` is waste, as a share and in the price list.
+- The first word `waste` or `trim` is matched as any name is, so `waſte bone` is waste, as a share and in the price list. So is `was te`, which matches `waste`, but `was te bone` is the product `wastebone`.
+- The keywords `method`, `lot` and `limit` and the price list's headings aren't names. Only their case may vary.
 - A waste row that repeats a name, or whose price can't be read, is reported only for that.
 - A product can't be in the price list twice, and two methods of one piece can't share a name. Large cuts and shares can.
 - A large cut needs a method and a weight above 0, with up to 3 decimals. Prices and labor have up to 4, and labor can't be negative.
-- A name can't contain a colon. It can contain `#`, and a line that starts with `#` and a digit is a name and not a comment.
+- A name can't contain a colon. It can contain `#`, and a line that starts with `#` and a digit is a name and not a comment. With a space between the two, as in `# 109 rib`, it's a comment.
 - A comment reads as a cut or a piece if a colon in it is followed by a number of `kg` or `%`. Its indent is what's left without each leading `#` and one space after it. So a cut named `#A1 rib` is refused, and can be written `rib #A1`.
 - Lines end with LF or CR LF. A lone CR in the middle of a line of the specification or the sheet is a mistake, even in a comment, and so is a vertical tab, a form feed or a Unicode line break.
 - A mistake in the specification's indentation or line endings, or in the structure of the CSV, is reported alone. Other mistakes in a file are reported together. The prices aren't read until the specification is right, nor the sheet until both are.

@@ -92,11 +92,17 @@ Its methods then go to the nearest line above that's indented less and isn't a c
 
 ## The prices
 
-The price list is CSV with the columns `product` and `price`, which is per kilogram, as in [examples/prices.csv](examples/prices.csv). Price trimmings as `trim 80CL`. Names match whatever their case and spacing. A blank price is a missing one, so write 0 for a product that really is worthless, or a negative price for one that costs money to dispose of.
+The price list is CSV with the columns `product` and `price`, which is per kilogram, as in [examples/prices.csv](examples/prices.csv). Price trimmings as `trim 80CL`. [Names](#names) match whatever their case and spacing. A blank price is a missing one, so write 0 for a product that really is worthless, or a negative price for one that costs money to dispose of.
 
 Waste has no value, so it's a mistake to give any price but 0 or a blank to a name whose first word is `waste`, even if no share has that name. If it's sold or costs a fee, name it as a product in both files, such as `bone` in place of `waste bone`.
 
 Other columns are ignored, so a decimal comma can pass for a shorter price. Under `product,price,note`, the row `rib,12,50` is a price of 12 with the note 50, and `waste bone,-0,50` is a price of 0. Neither gets a message. Write prices with a decimal point.
+
+## Names
+
+In all three files, names match whatever their case, and spaces don't count. So `strip loin` is `Striploin`, `trim 80 CL` is `trim 80CL`, and `rib eye` and `ribeye` in one price list are a repeat. The one exception is the space after a first word `trim` or `waste`. `trimloin` and `wastebone` are products, distinct from `trim loin` and `waste bone`.
+
+Names are shown as they're typed. A row of the summary has the spelling that's first in the printed instructions, and is sorted by it.
 
 ## A day's run
 

@@ -1,4 +1,4 @@
-// The names of products, pieces and methods. People type them in two files, so their case and
+// The names of products, pieces and methods. People type them in three files, so their case and
 // spacing don't count.
 import unicode
 
@@ -6,8 +6,20 @@ pub type Name { pub readonly text: Text, pub readonly key: Text }
 
 pub fn Name.new(typed: Str) -> Name {
   text = unicode.words(typed).join(" ")
-  Name { text, key: unicode.name_key(text) }
+  Name { text, key: key_of(text) }
 }
+
+// Only the space after a first word "trim" or "waste" is kept, since "trimloin" is a product.
+fn key_of(text: Str) -> Text {
+  (first, some(rest)) = text.cut(' ') else return fold(text)
+  kind = fold(first)
+  if kind is "trim" | "waste" { "{kind} {fold(rest)}" } else { fold(text) }
+}
+
+fn fold(text: Str) -> Text { unicode.name_key(text.replace(" ", "")) }
+
+// Names are sorted as they're spelled, so "strip steak" comes before "striploin".
+pub fn Name.sort_key(self) -> Text { unicode.name_key(@text) }
 
 // Returns the rest of the name if its first word is `keyword`, which has to be in lower case.
 pub fn Name.after(self, keyword: Str) -> Name? {
@@ -37,6 +49,8 @@ pub fn MethodKey.new(piece: Name, method: Name) -> MethodKey {
 
 expect Name(" Flat \t Iron ").text == "Flat Iron"
 expect Name("ENTRECÔTE  steak").key == Name("entreco\u{302}te\u{a0}steak").key
+expect Name("trim waste bone").key == Name("trim wastebone").key
+expect Name("was te").is_waste() and not Name("was te bone").is_waste()
 expect Name("Lot rib").after("lot") == Name("rib")
 expect Name("lotus cut").after("lot") is none
 expect Name("Trim 80CL").is_trim() and not Name("trimmed loin").is_trim()

@@ -61,7 +61,7 @@ fn read_rows(text: Str) -> List<Row> {
   var rows = List<Row>()
   {
     var reader = csv.reader(text, ',')
-    header = if reader.next() { reader.row.map(cell => Name(cell).key) } else { [] }
+    header = if reader.next() { reader.row.map(cell => unicode.name_key(cell)) } else { [] }
     product_at = find_column(header, "product", reader.line)
     price_at = find_column(header, "price", reader.line)
     while reader.next() {

@@ -8,7 +8,7 @@ test "a spreadsheet's export is read by its column names" {
     "\u{feff}Code, Price,Product,,\r\n1, 12.5 ,\"Rib,  Rolled\",,\r\n,,,,\r\n2,4.1234,TRIM 80CL,,\r\n"
   )
   expect prices.size == 2
-  expect prices.get("rib, rolled") == 12.5 and prices.get("trim 80cl") == 4.1234
+  expect prices.get(Name("rib, rolled").key) == 12.5 and prices.get("trim 80cl") == 4.1234
 }
 
 test "a blank price is no price, but zero and a disposal fee are prices" {
@@ -35,7 +35,7 @@ test "a name is waste by its first word, in any case" {
   expect complaints("product,price\nwaste,{price}\n WASTE \u{a0}Fat,{price}")
     == [waste_complaint(2, "waste"), waste_complaint(3, "WASTE Fat")]
   name = each("wastewater credit", "waste-bone", "bone waste", "trim waste")
-  expect parse("product,price\n{name},{price}").get(name) == Rate.read(price)
+  expect parse("product,price\n{name},{price}").get(Name(name).key) == Rate.read(price)
 }
 
 test "a waste row that's repeated or unreadable gets only that message" {
@@ -69,6 +69,11 @@ test "a file that isn't a price list is refused" {
   expect complaints(each("product,cost", "product,price,price"))
     == [`1: expected a header with one column named "price"`]
   expect complaints("product,price\n\"rib,3") == ["2: a quote isn't closed"]
+}
+
+test "a column's heading isn't a name, so a space in it counts" {
+  expect complaints("product,pri ce") == [`1: expected a header with one column named "price"`]
+  expect parse("product,pri ce,\u{a0}PRICE\nrib,1,2").get("rib") == 2
 }
 
 test "a note can't swallow the prices after a lone carriage return" {

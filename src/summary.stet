@@ -21,7 +21,7 @@ pub fn summarize(totals: Totals) -> Summary {
   claim result.total_grams == totals.all_grams()
   claim result.total_value.exact() == totals.net_value()
 
-  pools = totals.pools.values().sorted_by(pool => pool.name.key)
+  pools = totals.pools.values().sorted_by(pool => pool.name.sort_key())
   products = Section(pools.filter(pool => not pool.is_trim()))
   trim = Section(pools.filter(pool => pool.is_trim()))
   total_grams = products.grams + trim.grams + totals.waste_grams
