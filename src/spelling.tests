@@ -153,6 +153,66 @@ test "names that differ only in their spaces are a repeat" with scenarios {
   }
 }
 
+test "a Turkish name matches its own capitals" with scenarios {
+  spec_text = """
+    ön kol: 10 kg
+      method ayır: labor 0
+        İncik: 100%
+          method dilim: labor 0
+            osso buco: 100%
+          method çek: labor 0
+            kıyma: 100%
+    incik: 10 kg
+      method dilim: labor 0
+        osso buco: 100%
+      method çek: labor 0
+        kıyma: 100%
+    """
+  price_rows = "osso buco,30\nKIYMA,20\n"
+  sheet_text = "lot ön kol: 5\nlot incik: 5\nlimit incik: dilim: 2\n"
+  expect run_with("run spec prices sheet", spec_text, price_rows, sheet_text) == CommandResult {
+    stdout: """
+      CUTTING INSTRUCTIONS       kg  per kg     value  margin
+
+      LOT 1: 2 of 5          20.000            600.00
+      ön kol                 10.000            300.00
+        method ayır                                    only method
+          İncik              10.000            300.00
+            method dilim                               100.00 over çek
+              osso buco      10.000   30.00    300.00
+              labor                              0.00
+          labor                                  0.00
+
+      LOT 1: 3 of 5          30.000            600.00
+      ön kol                 10.000            200.00
+        method ayır                                    only method
+          İncik              10.000            200.00
+            method çek                                 only method
+              kıyma          10.000   20.00    200.00
+              labor                              0.00
+          labor                                  0.00
+
+      LOT 2: 5 of 5          50.000          1,000.00
+      incik                  10.000            200.00
+        method çek                                     only method
+          kıyma              10.000   20.00    200.00
+          labor                                  0.00
+
+      PRODUCTS              100.000          2,200.00
+        kıyma                80.000   20.00  1,600.00
+        osso buco            20.000   30.00    600.00
+
+      WASTE                   0.000
+      LABOR                                      0.00
+      TOTAL                 100.000          2,200.00
+
+      LIMITS
+        incik: dilim                                   2 of 2 used
+
+      """,
+  }
+}
+
 // In these files, each name stands between < and >.
 const marked_spec = """
   <short loin>: 10 kg
