@@ -11,18 +11,18 @@ pub type Becomes = good(Int) | waste | piece(List<Recipe>)
 
 // The ways to type each good. The last two are trimmings.
 pub const goods: List<List<Text>> = [
-  ["#109 rib", "#109  RIB", "#109rib"],
+  ["#109 rib", "#109  RIB", "#109rib", "#109 RİB"],
   ["entrecôte", "ENTRECÔTE", "entreco\u{302}te"],
   ["strip steak", "StripSteak"],
-  ["striploin", "Strip Loin"],
+  ["striploin", "Strip Loin", "strıploın"],
   ["trimmed loin", "Trimmed Loin"],
-  ["trim 50CL", "Trim  50cl"],
+  ["trim 50CL", "Trim  50cl", "TRİM 50CL"],
   ["trim 80CL", "TRIM 80CL", "trim\u{a0}80cl", "trim 80 CL"],
 ]
 
 // The ways to type each piece.
 const pieces: List<List<Text>> = [
-  ["loin"],
+  ["loin", "LOİN", "loın"],
   ["Flat  Iron", "flatiron"],
   ["#112 ribeye", "#112 rib eye"],
   ["trimmed loin"],

@@ -242,6 +242,7 @@ const marked_sheet = "lot <short loin>: 2\nlot <rib eye>: 2\nlimit <rib eye>: <t
 // Each list has the ways to type one character.
 const spellings: List<List<Text>> = [
   [" ", "  ", "\t", "\u{a0}", "\u{202f}"],
+  ["i", "I", "ı", "İ", "I\u{307}"],
   ["s", "S", "ſ"],
   ["k", "K", "\u{212a}"],
   ["ô", "Ô", "o\u{302}"],
