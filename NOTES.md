@@ -27,10 +27,10 @@ None.
 - Spare grams go to the shares that lost most by rounding down, and to the earlier of two that lost the same.
 - With `--tenths`, a large cut, a batch's row and TOTAL are each rounded to the nearest tenth, with 0.05 kg going up. Their parts share out what's shown for them, from the top down, and spare tenths go as spare grams do. In the summary, TOTAL's parts are PRODUCTS, TRIM POOLS and WASTE, in that order.
 - A product needs a price even if its share is 0%. A missing price is reported once, at the first line that needs it.
-- Case doesn't count in the summary's order, but spaces do, so `strip steak` comes before `striploin`.
+- Case doesn't count in the summary's order, but spaces do, so `strip steak` comes before `striploin`. And `ı` comes after `z`, though it matches `i`.
 - A price for a name that no method sells is ignored, unless it's a waste name.
 - The first word `waste` or `trim` is matched as any name is, so `waſte bone` is waste, as a share and in the price list. So is `was te`, which matches `waste`, but `was te bone` is the product `wastebone`.
-- The keywords `method`, `lot` and `limit` and the price list's headings aren't names. Only their case may vary.
+- The keywords `method`, `lot` and `limit` and the price list's headings aren't names. Only their case may vary, so `LİMİT` isn't `limit`.
 - A waste row that repeats a name, or whose price can't be read, is reported only for that.
 - A product can't be in the price list twice, and two methods of one piece can't share a name. Large cuts and shares can.
 - A large cut needs a method and a weight above 0, with up to 3 decimals. Prices and labor have up to 4, and labor can't be negative.

@@ -102,6 +102,8 @@ Other columns are ignored, so a decimal comma can pass for a shorter price. Unde
 
 In all three files, names match whatever their case, and spaces don't count. So `strip loin` is `Striploin`, `trim 80 CL` is `trim 80CL`, and `rib eye` and `ribeye` in one price list are a repeat. The one exception is the space after a first word `trim` or `waste`. `trimloin` and `wastebone` are products, distinct from `trim loin` and `waste bone`.
 
+The program can't know a name's language, so `i`, `I`, `ı` and `İ` are all one letter, and `KIYMA` is `kıyma`. Other accents count, so `entrecôte` isn't `entrecote`.
+
 Names are shown as they're typed. A row of the summary has the spelling that's first in the printed instructions, and is sorted by it.
 
 ## A day's run

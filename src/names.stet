@@ -16,7 +16,23 @@ fn key_of(text: Str) -> Text {
   if kind is "trim" | "waste" { "{kind} {fold(rest)}" } else { fold(text) }
 }
 
-fn fold(text: Str) -> Text { unicode.name_key(text.replace(" ", "")) }
+fn fold(text: Str) -> Text { with_one_i(unicode.name_key(text.replace(" ", ""))) }
+
+const dot_above: Char = '\u{307}'
+
+// Turkish pairs i with İ and ı with I, and a name's language isn't known, so all four are one
+// letter. `name_key` leaves ı as it is, and turns İ into i and a dot, which may follow an accent.
+fn with_one_i(take folded: Text) -> Text {
+  if not folded.chars.any(char => char == 'ı' or char == dot_above) { return folded }
+
+  var plain = "", is_on_i = false
+  for char in unicode.nfd(folded.replace("ı", "i")).chars {
+    if unicode.category(char) is not :nonspacing_mark { is_on_i = char == 'i' }
+    if not (is_on_i and char == dot_above) { plain.push_char(char) }
+  }
+
+  unicode.nfc(plain)
+}
 
 // Names are sorted as they're spelled, so "strip steak" comes before "striploin".
 pub fn Name.sort_key(self) -> Text { unicode.name_key(@text) }

@@ -94,6 +94,11 @@ test "all of a sheet's mistakes are listed together, by line" {
     ]
 }
 
+test "a keyword isn't a name, so only its case may vary" {
+  line = each("LİMİT side: primals: 1", "limitside: primals: 1", "l ot side: 1")
+  expect mistakes("lot side: 1\n{line}") == ["2: {bad_line}"]
+}
+
 test "a sheet needs a lot" {
   expect mistakes(each("", "# lot side: 1", "limit side: primals: 1")) == ["1: there are no lots"]
   expect mistakes("\nside: 1") == ["1: there are no lots", "2: {bad_line}"]
