@@ -56,6 +56,30 @@ test "a comment can't hand one cut's methods to the cut above" with scenarios {
   })
 }
 
+// These lines stand between the shank's two methods, from line 4 on.
+fn plan_with_comment(lines: Str) -> CommandResult {
+  write_file(
+    "spec",
+    "shank: 10 kg\n  method mince: labor 0\n    mince: 100%\n{lines}\n"
+      + "  method steaks: labor 0\n    ribeye: 100%\n",
+  )
+  write_file("prices", "product,price\nmince,5\nribeye,30\n")
+  run_command("plan spec prices")
+}
+
+const refusal_of_line_4 = CommandResult {
+  exit_code: 1,
+  stderr: "spec:4: this comment reads as a cut or a piece, but the method on line 5 isn't "
+    + "commented out with it\n",
+}
+
+test "a commented-out cut or piece is refused, however its amount is written" with scenarios {
+  with_tool(() => {
+    line = each("# rib: 5\tkg", "# rib: 5e0 kg", "# rib: 5\u{a0}kg", "# eye: 20\t%")
+    expect plan_with_comment(line) == refusal_of_line_4
+  })
+}
+
 test "a file that can't be read, or a wrong command line, exits with 2" with scenarios {
   with_tool(() => {
     expect run_command("check x")
