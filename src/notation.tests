@@ -87,6 +87,30 @@ test "a comment that could be the next method's cut is refused, even if it's bee
   ]
 }
 
+// Every text of up to `size` of these characters.
+fn all_texts(alphabet: Str, size: Int) -> List<Text> {
+  if size == 0 { return [""] }
+
+  shorter = all_texts(alphabet, size - 1)
+  [""] + shorter.flat_map(text => alphabet.char_list().map(char => "{text}{char}"))
+}
+
+// The readers of a cut and a share say what an amount is, so this follows any change to them.
+test "any amount that a cut or a share may have counts as one in a comment" {
+  unit = each("kg", "KG", "%")
+  amounts = all_texts("05.,eE+-_ \t", 4)
+    .map(number => number + unit)
+    .filter(amount => parse_weight(amount) is not none or parse_percent(amount) is not none)
+  expect amounts.size > 100
+  expect amounts.filter(amount => complaints(between_methods("# rib: {amount}")).is_empty()) == []
+}
+
+test "a space that looks like any other doesn't hide an amount" {
+  space = each("\t", "\u{a0}", "\u{2007}", "\u{2009}", "\u{202f}", "\u{3000}")
+  comment = each("rib: 5 kg", "eye: 20 %", "rib: 1 000,5 kg", "rib: 5e0 kg", "gone: rib: 5 kg")
+  expect complaints(between_methods("# " + comment.replace(" ", space))).size == 1
+}
+
 test "a product isn't divided by the methods of a piece that's commented out" {
   lines: List<Str> = ["a: 100%", "# b: 26%", "", "  # why", "  method c: labor 0", "    d: 100%"]
   expect complaints(with_shares(lines)) == [

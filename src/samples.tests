@@ -126,7 +126,7 @@ pub data Mention { line: Int, cut: Int, name: Text, good: Int }
 pub fn written(edit rng: Rng, cuts: [Cut]) -> File {
   var file = File {}
   for cut in cuts {
-    weight = number(edit rng, cut.grams, 3) + pick(edit rng, [" kg", "kg", " KG"])
+    weight = number(edit rng, cut.grams, 3) + pick(edit rng, [" kg", "kg", " KG", "\tkg"])
     file.add_entry(edit rng, 0, cut.name, weight)
     file.add_recipes(edit rng, cut.recipes, 0)
     file.cut_count += 1
@@ -143,7 +143,7 @@ fn File.add_recipes(edit self, edit rng: Rng, recipes: [Recipe], piece_indent: I
     @add_entry(edit rng, indent, label, labor(edit rng, recipe))
     share_indent = indent + rng.between(1, 4)
     for part in recipe.parts {
-      percent = number(edit rng, part.millionths, 4) + pick(edit rng, ["%", " %"])
+      percent = number(edit rng, part.millionths, 4) + pick(edit rng, ["%", " %", "\t%"])
       @add_entry(edit rng, share_indent, part.name, percent)
       match part.becomes {
         :good(good) => @mentions.push(Mention {
@@ -192,5 +192,6 @@ fn labor(edit rng: Rng, recipe: Recipe) -> Text {
 
 fn number(edit rng: Rng, units: Int, places: Int) -> Text {
   full = decimal(units, places)
-  if rng.chance(0.5) { full } else { full.without_trailing_zeros() }
+  short = full.without_trailing_zeros()
+  pick(edit rng, [full, short, "{units}e-{places}", "{short}E0"])
 }
