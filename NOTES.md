@@ -35,7 +35,7 @@ None.
 - A product can't be in the price list twice, and two methods of one piece can't share a name. Large cuts and shares can.
 - A large cut needs a method and a weight above 0, with up to 3 decimals. Prices and labor have up to 4, and labor can't be negative.
 - A name can't contain a colon. It can contain `#`, and a line that starts with `#` and a digit is a name and not a comment. With a space between the two, as in `# 109 rib`, it's a comment.
-- A comment reads as a cut or a piece if a colon in it is followed by a number of `kg` or `%`. Its indent is what's left without each leading `#` and one space after it. So a cut named `#A1 rib` is refused, and can be written `rib #A1`.
+- A comment reads as a cut or a piece if a colon in it is followed by a number of `kg` or `%`, even one that a cut couldn't have, such as `0 kg` or `5,5 kg`. Its indent is what's left without each leading `#` and one space after it. So a cut named `#A1 rib` is refused, and can be written `rib #A1`.
 - Lines end with LF or CR LF. A lone CR in the middle of a line of the specification or the sheet is a mistake, even in a comment, and so is a vertical tab, a form feed or a Unicode line break.
 - A mistake in the specification's indentation or line endings, or in the structure of the CSV, is reported alone. Other mistakes in a file are reported together. The prices aren't read until the specification is right, nor the sheet until both are.
 - Indentation means nothing in a sheet. A comment can follow a lot's or a limit's numbers, and a `#` before them is part of a name.

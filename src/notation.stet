@@ -8,6 +8,7 @@
 //
 // The functions that take `problems` return none only after they've added to it, so nothing is
 // dropped without a word.
+import unicode
 import ./amounts { Kilograms, Percent, Percentage, Rate, Weight }
 import ./names { Name }
 import ./outline { Node }
@@ -134,15 +135,19 @@ fn read_piece(node: Node, name: Name, edit problems: List<Problem>) -> Piece? {
   Piece { name, methods }
 }
 
-const number_chars = ascii_set("0123456789.,+- ")
-
 // Says that a comment's value looks like a cut's or a share's. It needn't be a valid one, since a
 // line may be commented out as "rib: 0 kg" or "sold out: rib: 5 kg today".
 fn has_amount(value: Str) -> Bool {
-  value.lower_ascii().split(':').any(part => {
-    unit = part.trim_start_chars(number_chars)
-    unit.starts_with("kg") or unit.starts_with("%")
-  })
+  value.lower_ascii()
+    .split(':')
+    .any(part => starts_with_number_of(part, "kg") or starts_with_number_of(part, "%"))
+}
+
+// A float can be written in every way that an amount can. "5,5" and "1 000" count as well.
+fn starts_with_number_of(text: Str, unit: Str) -> Bool {
+  (number, some(_)) = text.cut_text(unit) else return false
+  unicode.trim(number).to_float() is not none
+    or number.chars.all(char => char.is_space() or char is '0'..='9' | '.' | ',' | '+' | '-')
 }
 
 fn hidden_piece_message(method: Node) -> Text {
