@@ -80,6 +80,32 @@ test "a commented-out cut or piece is refused, however its amount is written" wi
   })
 }
 
+const shank_as_steaks = CommandResult {
+  stdout: """
+    CUTTING INSTRUCTIONS      kg  per kg   value  margin
+
+    shank                 10.000          300.00
+      method steaks                               250.00 over mince
+        ribeye            10.000   30.00  300.00
+        labor                               0.00
+
+    PRODUCTS              10.000          300.00
+      ribeye              10.000   30.00  300.00
+
+    WASTE                  0.000
+    LABOR                                   0.00
+    TOTAL                 10.000          300.00
+
+    """,
+}
+
+test "a method can be commented out with a mark and a tab" with scenarios {
+  with_tool(() => {
+    expect plan_with_comment("#\t  method shin: labor 0\n#\t    shin: 100%") == shank_as_steaks
+    expect plan_with_comment("#\trib: 5 kg") == refusal_of_line_4
+  })
+}
+
 test "a file that can't be read, or a wrong command line, exits with 2" with scenarios {
   with_tool(() => {
     expect run_command("check x")
