@@ -111,6 +111,14 @@ test "a space that looks like any other doesn't hide an amount" {
   expect complaints(between_methods("# " + comment.replace(" ", space))).size == 1
 }
 
+test "a tab anywhere in a comment's margin counts as one space" {
+  for margin in all_texts("# \t", 6).filter(text => text.has('#')) {
+    spaced = margin.replace("\t", " ")
+    expect complaints(between_methods("{margin}rib: 5 kg"))
+      == complaints(between_methods("{spaced}rib: 5 kg"))
+  }
+}
+
 test "a product isn't divided by the methods of a piece that's commented out" {
   lines: List<Str> = ["a: 100%", "# b: 26%", "", "  # why", "  method c: labor 0", "    d: 100%"]
   expect complaints(with_shares(lines)) == [
@@ -301,7 +309,7 @@ fn is_method_line(line: Str) -> Bool { line.trim().lower_ascii().starts_with("me
 
 // Comments out the lines from `start` up to `end`, in one of the ways that people and editors do.
 fn commented_out(edit rng: random.Rng, lines: [Text], start: Int, end: Int) -> Text {
-  mark = samples.pick(edit rng, ["#", "# ", "## ", "# # "])
+  mark = samples.pick(edit rng, ["#", "# ", "## ", "# # ", "#\t", "#\t#\t"])
   column = rng.below(9)
   hidden = lines[start..end].map(line => {
     at = min(column, line.skip(0, " "))
