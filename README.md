@@ -85,7 +85,7 @@ A piece's value is after labor. A margin is the chosen method's lead over the ru
 
 That check doesn't catch a cut's or a piece's hidden first line if:
 - It has no `kg` or `%` amount straight after a colon, as in `# rib`, `# rib 5 kg`, `# rib: about 5 kg` or `# rib: 12 lb`. An amount in a remark, after a later `#`, doesn't count.
-- It's indented as far as its methods, or further. Spaces on both sides of the `#` count, apart from the first one after it.
+- It's indented as far as its methods, or further. Spaces on both sides of the `#` count, apart from the first one after it. A tab on either side counts as one space.
 - A line that isn't commented out, such as a share of 0%, comes between it and the method.
 
 Its methods then go to the nearest line above that's indented less and isn't a comment. They become alternatives for that cut or piece, or turn that product into a piece and divide it. Unless that makes some other mistake, such as shares that don't total 100%, there's no message, and the plan may tell you to cut the wrong piece by one of them.

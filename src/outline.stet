@@ -80,11 +80,11 @@ pub fn is_comment(content: Str) -> Bool {
   content.starts_with("#") and not (content.get(1) is some(next) and next.is_digit())
 }
 
-const spaces_and_marks = ascii_set(" #")
+const spaces_and_marks = ascii_set(" \t#")
 
-// A mark is a # and the space after it, if there is one.
+// A mark is a # and the space after it, if there is one. A tab counts as one space.
 fn read_comment(number: Int, line: Str) -> Comment {
-  margin = line[..line.skip(0, spaces_and_marks)]
+  margin = line[..line.skip(0, spaces_and_marks)].replace("\t", " ")
   indent = margin.replace("# ", "").replace("#", "").size
   Comment { line: number, indent, value: value_of(line) }
 }
