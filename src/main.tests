@@ -106,6 +106,29 @@ test "a method can be commented out with a mark and a tab" with scenarios {
   })
 }
 
+test "a note with a unit but no number is accepted" with scenarios {
+  with_tool(() => {
+    expect plan_with_comment(each("# units: kg", "# shares: % of the chilled weight"))
+      == shank_as_steaks
+    expect plan_with_comment("# rib: 5,5 kg") == refusal_of_line_4
+
+    write_file(
+      "spec",
+      """
+        shank: 10 kg
+        # units: kg
+          method mince: labor 0
+            mince: 100%
+        #\t  method shin: labor 0
+        #\t    shin: 100%
+          method steaks: labor 0
+            ribeye: 100%
+        """,
+    )
+    expect run_command("plan spec prices") == shank_as_steaks
+  })
+}
+
 test "a file that can't be read, or a wrong command line, exits with 2" with scenarios {
   with_tool(() => {
     expect run_command("check x")
