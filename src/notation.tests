@@ -111,6 +111,16 @@ test "a space that looks like any other doesn't hide an amount" {
   expect complaints(between_methods("# " + comment.replace(" ", space))).size == 1
 }
 
+test "punctuation and spaces before a unit are an amount only with a digit among them" {
+  unit = each("kg", "%")
+  for text in all_texts("5.,+- \t\u{a0}", 3) {
+    expect complaints(between_methods("# since 2027: {text}{unit} of 5")).size == Int(text.has('5'))
+  }
+
+  word = each("e", "inf", "NaN", "in")
+  expect complaints(between_methods("# units: {word} {unit}")).is_empty()
+}
+
 test "a tab anywhere in a comment's margin counts as one space" {
   for margin in all_texts("# \t", 6).filter(text => text.has('#')) {
     spaced = margin.replace("\t", " ")

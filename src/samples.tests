@@ -161,7 +161,7 @@ fn File.add_recipes(edit self, edit rng: Rng, recipes: [Recipe], piece_indent: I
 
 fn File.add_entry(edit self, edit rng: Rng, indent: Int, label: Str, value: Str) {
   if rng.chance(0.2) {
-    filler = pick(edit rng, ["", "\t", "#", "# shin: see below", "# shin: 5%"])
+    filler = pick(edit rng, ["", "\t", "#", "# shin: see below", "# units: kg", "# shin: 5%"])
 
     // To the left of a method, this one would read as the method's piece, and be refused.
     is_like_piece = filler.ends_with("%") and label.lower_ascii().starts_with("method ")
