@@ -81,7 +81,7 @@ A piece's value is after labor. A margin is the chosen method's lead over the ru
 - A method's **shares** are percentages of that piece, with up to 4 decimals, and have to total exactly 100%.
 - A share with methods under it is a **piece**, and is divided by one of them. If it may also be sold whole, give it a method for that.
 - `trim GRADE` goes to that grade's pool. `waste`, with or without a description, has no value. Any other share is a **product**.
-- A **comment** hides only its own line, so to leave out a cut or a piece, comment out its methods too. A comment such as `# rib: 5 kg` or `# eye: 20%` is a mistake if the next line is a method that's indented further. Any amount that a cut or a share may have counts, with any kind of space before its unit. If it's only a note, line it up with the method.
+- A **comment** hides only its own line, so to leave out a cut or a piece, comment out its methods too. A comment such as `# rib: 5 kg` or `# eye: 20%` is a mistake if the next line is a method that's indented further. Any amount that a cut or a share may have counts, with any kind of space before its unit. If it's only a note, line it up with the method. A note with no number, such as `# units: kg`, may stand anywhere.
 
 That check doesn't catch a cut's or a piece's hidden first line if:
 - It has no `kg` or `%` amount straight after a colon, as in `# rib`, `# rib 5 kg`, `# rib: about 5 kg` or `# rib: 12 lb`. An amount in a remark, after a later `#`, doesn't count.

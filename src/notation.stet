@@ -146,6 +146,8 @@ fn has_amount(value: Str) -> Bool {
 // A float can be written in every way that an amount can. "5,5" and "1 000" count as well.
 fn starts_with_number_of(text: Str, unit: Str) -> Bool {
   (number, some(_)) = text.cut_text(unit) else return false
+  if not number.bytes.any(byte => byte.is_digit()) { return false }
+
   unicode.trim(number).to_float() is not none
     or number.chars.all(char => char.is_space() or char is '0'..='9' | '.' | ',' | '+' | '-')
 }
