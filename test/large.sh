@@ -23,6 +23,10 @@ awk 'BEGIN {
 }' > many.cuts
 expect_total many.cuts 'TOTAL 500,000.000 4,000,000.00'
 
+# The same prices serve with their names respelled.
+sed 's/^product /PRO DUCT/; s/^trim /TRİM /' prices.csv > respelled.csv
+"$PROGRAM" plan many.cuts respelled.csv | cmp - out
+
 # With no prices, each of the 50,000 products and the one grade is reported once.
 echo product,price > blank.csv
 code=0
