@@ -30,7 +30,7 @@ None.
 - Case doesn't count in the summary's order, but spaces do, so `strip steak` comes before `striploin`. And `ı` comes after `z`, though it matches `i`.
 - A price for a name that no method sells is ignored, unless it's a waste name.
 - The first word `waste` or `trim` is matched as any name is, so `waſte bone` is waste, as a share and in the price list. So is `was te`, which matches `waste`, but `was te bone` is the product `wastebone`.
-- The keywords `method`, `lot` and `limit` and the price list's headings aren't names. Only their case may vary, so `LİMİT` isn't `limit`.
+- The keywords `method`, `lot` and `limit` and the price list's headings aren't names. Only their case may vary, so `LİMİT` isn't `limit`. No cut or share can have the first word `method`.
 - A waste row that repeats a name, or whose price can't be read, is reported only for that.
 - A product can't be in the price list twice, and two methods of one piece can't share a name. Large cuts and shares can.
 - A large cut needs a method and a weight above 0, with up to 3 decimals. Prices and labor have up to 4, and labor can't be negative.

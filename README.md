@@ -172,7 +172,10 @@ Reading the specification:
 - Every method's shares total 100%.
 
 Reading the price list:
-- If it's accepted, every price that was read for waste is blank or 0.
+- If it's accepted, every price that was read for waste is blank or 0. So no waste name matches any other price, however either is spelled.
+
+Names:
+- If two names match and one is a name for waste or for trimmings, so is the other. Which names match is only tested.
 
 Planning, for any tree of methods and any prices once they've been read:
 - A method's weights total exactly the weight of its piece, and each is less than a gram from its share.
@@ -212,7 +215,9 @@ Weights in tenths:
 - Splitting the specification into lines, telling which are comments, and nesting them by their indents.
 - Refusing a method whose cut or piece is commented out.
 - Reading a line's name and numbers, and telling products, trimmings and waste apart by their names.
-- Splitting the price list into rows and reading their names and numbers, so that a blank price is missing and not 0, and matching names whatever their case and spacing.
+- Splitting the price list into rows and reading their names and numbers, so that a blank price is missing and not 0.
+- Matching names whatever their case and spacing, and so which pieces a limit covers, and that respelling a name changes no result.
+- The summary's order, and the spelling in each of its rows.
 - That a price list with no mistakes is accepted, and that one with a mistake ends the run with no plan.
 - Reading a sheet's names and numbers, finding the cut that a lot names, and which sheets are refused.
 - That a batch is never split without need, and the counts, weight and value in its row.
@@ -221,4 +226,4 @@ Weights in tenths:
 - The messages' wording, the line at which a missing price is reported, and the other exit codes.
 - Making the table from the plan and printing it, including the rounded money, the tenths and how much of each limit was used.
 
-The tests draw specifications of up to three large cuts, with weights to the gram, names typed in several ways and some prices left out. They compare all that the command prints, apart from the padding of its columns, with a model that tries every combination of methods. They also check that a drawn specification reads back as it was written, and that a damaged one is either refused or keeps every line at its depth. They comment out each piece in turn, which has to be refused, and each whole cut and method, which has to be the same as deleting it. They price a share under names that are waste or only look like it, and the price has to be either refused or counted. They draw sheets of up to four lots with limits, and compare all that `run` prints with a model that takes the carcasses one by one. Each drawn plan and run is printed again with `--tenths`, where only the weights may differ, by less than 0.1 kg, and every method and the summary have to add up as they're printed. Scripts run the built program on 50,000 cuts, on 50,000 prices for waste, on a method of 50,000 shares, on 1,000 levels of nesting and on up to 50,000 lots of a million, and with a full disk and a closed pipe.
+The tests draw specifications of up to three large cuts, with weights to the gram, names typed in several ways and some prices left out. They compare all that the command prints, apart from the padding of its columns, with a model that tries every combination of methods. They also check that a drawn specification reads back as it was written, and that a damaged one is either refused or keeps every line at its depth. They comment out each piece in turn, which has to be refused, and each whole cut and method, which has to be the same as deleting it. They try every short amount and margin in a comment. They respell each name in a day's three files, which has to leave the figures and the exit code as they were, and match every letter that has a capital against it, in English and in Turkish. They price a share under names that are waste or only look like it, and the price has to be either refused or counted. They draw sheets of up to four lots with limits, and compare all that `run` prints with a model that takes the carcasses one by one. Each drawn plan and run is printed again with `--tenths`, where only the weights may differ, by less than 0.1 kg, and every method and the summary have to add up as they're printed. Scripts run the built program on 50,000 cuts, on 50,000 prices for waste, on a method of 50,000 shares, on 1,000 levels of nesting and on up to 50,000 lots of a million, and with a full disk and a closed pipe.
