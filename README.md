@@ -50,6 +50,8 @@ The last command prints:
 
 A piece's value is after labor. A margin is the chosen method's lead over the runner-up, with the best made of the runner-up's own pieces.
 
+Money is added up exactly, and each figure is rounded to the cent only to be printed. So a column can differ from its total, and the difference grows with its rows. A thousand lots of one round from the example differ from their total by 3.00.
+
 | Exit code | Meaning |
 |-|-|
 | 0 | All is well. |
@@ -57,8 +59,10 @@ A piece's value is after labor. A margin is the chosen method's lead over the ru
 | 2 | The command line is wrong, or a file can't be read as UTF-8 text. |
 | 3 | A product has no price. It's listed, and only the large cuts that don't need it are planned. `run` only has this code if that held up a carcass. |
 | 4 | In `run`, a carcass had no method left, and none was held up by a price. |
-| 101 | The output couldn't be written, whether or not a price is missing. |
-| 141 | The output went to a pipe that was closed, as by `head`. |
+| 101 | Standard output couldn't be written, whether or not a price is missing. |
+| 141 | Standard output went to a pipe that was closed, as by `head`. |
+
+Messages go to standard error, and losing one doesn't change the exit code. So `run` can exit with 0 when the message about a missing price was lost.
 
 ## The specification
 
@@ -79,11 +83,13 @@ A piece's value is after labor. A margin is the chosen method's lead over the ru
 - A **large cut** starts at the margin, with its weight. Indent what's under it with spaces.
 - A **method** gives its labor cost for the piece, for each kilogram of the piece, or both. Methods under the same piece are alternatives.
 - A method's **shares** are percentages of that piece, with up to 4 decimals, and have to total exactly 100%.
-- A share with methods under it is a **piece**, and is divided by one of them. If it may also be sold whole, give it a method for that.
+- A share with methods under it is a **piece**, and is divided by one of them. If it may also be sold whole, give it a method for that, since a price alone doesn't make that an alternative.
 - `trim GRADE` goes to that grade's pool. `waste`, with or without a description, has no value. Any other share is a **product**.
 - A **comment** hides only its own line, so to leave out a cut or a piece, comment out its methods too. A comment such as `# rib: 5 kg` or `# eye: 20%` is a mistake if the next line is a method that's indented further. Any amount that a cut or a share may have counts, with any kind of space before its unit. If it's only a note, line it up with the method. A note with no number, such as `# units: kg`, may stand anywhere.
 
-That check doesn't catch a cut's or a piece's hidden first line if:
+A line that starts with `#` and a digit is a name, as item numbers such as `#109 rib` are. So `#7-bone chuck: 5 kg` isn't commented out, and is planned. To comment it out, put a space after the `#`.
+
+The check on comments doesn't catch a cut's or a piece's hidden first line if:
 - It has no `kg` or `%` amount straight after a colon, as in `# rib`, `# rib 5 kg`, `# rib: about 5 kg` or `# rib: 12 lb`. An amount in a remark, after a later `#`, doesn't count.
 - It's indented as far as its methods, or further. Spaces on both sides of the `#` count, apart from the first one after it. A tab on either side counts as one space.
 - A line that isn't commented out, such as a share of 0%, comes between it and the method.
@@ -93,6 +99,8 @@ Its methods then go to the nearest line above that's indented less and isn't a c
 ## The prices
 
 The price list is CSV with the columns `product` and `price`, which is per kilogram, as in [examples/prices.csv](examples/prices.csv). Price trimmings as `trim 80CL`. [Names](#names) match whatever their case and spacing. A blank price is a missing one, so write 0 for a product that really is worthless, or a negative price for one that costs money to dispose of.
+
+A missing price holds up its whole large cut, since the method that needs it might be the best one. The other large cuts are planned as usual.
 
 Waste has no value, so it's a mistake to give any price but 0 or a blank to a name whose first word is `waste`, even if no share has that name. If it's sold or costs a fee, name it as a product in both files, such as `bone` in place of `waste bone`.
 
@@ -192,7 +200,7 @@ The summary, over all the planned cuts:
 - Each is listed once, and PRODUCTS and TRIM POOLS are each the sum of what's listed under them.
 - WASTE is the chosen methods' waste, and LABOR is their labor.
 - TOTAL is the weight of the planned cuts, and the sum of their values. It has a note exactly when a cut was left out.
-- These sums are exact before money is rounded, so a printed column can differ from its total by a few cents. Rounding gives the nearest cent, with half a cent going away from zero.
+- These sums are exact before money is rounded. Rounding gives the nearest cent, with half a cent going away from zero.
 
 A day's run:
 - An accepted sheet has as many lots and limits as it has lines that aren't blank or comments.
