@@ -2,9 +2,9 @@
 // model shares no code with the program. Its money is in ten-millionths.
 import random { Rng }
 import unicode
-import server/scenarios { CommandResult, run_command, write_file }
+import server/scenarios
 import ./floor_copy { check_tenths }
-import ./main
+import ./machine { cutplan, with_heading }
 import ./samples { Cut, Mention, Numbers, Part, Recipe, decimal, goods, piece_named, tidy }
 
 const seed_count = 300
@@ -237,7 +237,7 @@ fn price_list(edit rng: Rng, prices: Prices) -> Text {
   }
 
   rng.shuffle(edit rows)
-  "product,price\n" + rows.join("")
+  with_heading(rows.join(""))
 }
 
 // Keeps a row's indent, and leaves single spaces between its words.
@@ -249,14 +249,8 @@ fn compare_with_model(seed: u64, numbers: Numbers, left_out: Int) {
   prices = random_prices(edit rng, numbers, left_out)
   file = samples.written(edit rng, cuts)
   prices_text = price_list(edit rng, prices)
-
-  var seen = CommandResult {}, in_tenths = CommandResult {}
-  scenarios.run(main.main, autostart: false, () => {
-    write_file("spec", file.text)
-    write_file("prices", prices_text)
-    seen = run_command("plan spec prices")
-    in_tenths = run_command("plan spec prices --tenths")
-  })
+  seen = cutplan("plan spec prices", file.text, prices_text)
+  in_tenths = cutplan("plan spec prices --tenths", file.text, prices_text)
 
   errors = expected_errors(file.mentions, prices)
   expect seen.stderr == errors
@@ -437,15 +431,10 @@ fn compare_run_with_model(seed: u64, numbers: Numbers, left_out: Int) {
   rng.shuffle(edit limits)
   prices = random_prices(edit rng, numbers, left_out)
   file = samples.written(edit rng, cuts)
-
-  var seen = CommandResult {}, in_tenths = CommandResult {}
-  scenarios.run(main.main, autostart: false, () => {
-    write_file("spec", file.text)
-    write_file("prices", price_list(edit rng, prices))
-    write_file("sheet", sheet_text(edit rng, cuts, lots, limits))
-    seen = run_command("run spec prices sheet")
-    in_tenths = run_command("run spec prices sheet --tenths")
-  })
+  prices_text = price_list(edit rng, prices)
+  sheet = sheet_text(edit rng, cuts, lots, limits)
+  seen = cutplan("run spec prices sheet", file.text, prices_text, sheet)
+  in_tenths = cutplan("run spec prices sheet --tenths", file.text, prices_text, sheet)
 
   (rows, exit_code) = expected_run(cuts, lots, limits, prices)
   mentions = file.mentions.filter(mention => lots.any(lot => lot.cut == mention.cut))

@@ -1,6 +1,6 @@
 // These tests run `cutplan run` on a simulated machine.
-import server/scenarios { CommandResult, run_command, write_file }
-import ./main
+import server/scenarios { CommandResult }
+import ./machine { cutplan }
 
 const rib = """
   rib: 20 kg
@@ -76,22 +76,11 @@ const prices = """
 
 fn prices_without(row: Str) -> Text { prices.replace("{row}\n", "") }
 
-// A sheet of none is a file that's missing.
-fn run_day(spec_text: Str, prices_text: Str, sheet_text: Str?) -> CommandResult {
-  var seen = CommandResult {}
-  scenarios.run(main.main, autostart: false, () => {
-    write_file("spec", spec_text)
-    write_file("prices", prices_text)
-    if sheet_text is some(text) { write_file("sheet", text) }
-    seen = run_command("run spec prices sheet")
-  })
-
-  seen
-}
+const run_day = "run spec prices sheet"
 
 test "each carcass pays its own labor, and cuts that no lot names are ignored" with scenarios {
   sheet = "# Thursday\nlot shank: 1000000\n\nLot  SHANK: 3 X 4 KG  # light ones\n"
-  expect run_day(shank + rib, prices_without("tomahawk,22"), sheet) == CommandResult {
+  expect cutplan(run_day, shank + rib, prices_without("tomahawk,22"), sheet) == CommandResult {
     stdout: """
       CUTTING INSTRUCTIONS                       kg  per kg          value  margin
 
@@ -122,7 +111,7 @@ test "each carcass pays its own labor, and cuts that no lot names are ignored" w
 
 test "a limit covers every piece of its name, in every lot" with scenarios {
   sheet = "limit Rib: Tomahawk: 5\nlot rib: 2 x 10 kg\nlot fore: 5\nlimit fore: grind: 9\n"
-  expect run_day(fore + rib, prices, sheet) == CommandResult {
+  expect cutplan(run_day, fore + rib, prices, sheet) == CommandResult {
     stdout: """
       CUTTING INSTRUCTIONS        kg  per kg     value  margin
 
@@ -180,7 +169,7 @@ test "a limit covers every piece of its name, in every lot" with scenarios {
 
 test "methods close one after another, until none is left" with scenarios {
   sheet = "lot fore: 6\nlimit rib: tomahawk: 1\nlimit rib: ribeye: 2\nlimit fore: grind: 1\n"
-  expect run_day(fore, prices, sheet) == CommandResult {
+  expect cutplan(run_day, fore, prices, sheet) == CommandResult {
     exit_code: 4,
     stdout: """
       CUTTING INSTRUCTIONS        kg  per kg     value  margin
@@ -243,7 +232,7 @@ test "methods close one after another, until none is left" with scenarios {
 
 test "a limit of 0 lets a cut be planned without a price, which is still reported" with scenarios {
   sheet = "lot rib: 4\nlimit rib: tomahawk: 0\n"
-  expect run_day(rib, prices_without("tomahawk,22"), sheet) == CommandResult {
+  expect cutplan(run_day, rib, prices_without("tomahawk,22"), sheet) == CommandResult {
     stderr: "spec:3: no price for \"tomahawk\"\n",
     stdout: """
       CUTTING INSTRUCTIONS      kg  per kg   value  margin
@@ -275,7 +264,7 @@ test "a limit of 0 lets a cut be planned without a price, which is still reporte
 
 test "a missing price uses no limit, and decides the exit code" with scenarios {
   sheet = "lot fore: 2\nlot rib: 3\nlimit rib: tomahawk: 2\nlimit rib: ribeye: 0\n"
-  expect run_day(fore + rib, prices_without("chuck,6"), sheet) == CommandResult {
+  expect cutplan(run_day, fore + rib, prices_without("chuck,6"), sheet) == CommandResult {
     exit_code: 3,
     stderr: "spec:12: no price for \"chuck\"\n",
     stdout: """
@@ -315,7 +304,7 @@ test "a missing price uses no limit, and decides the exit code" with scenarios {
 
 test "a carcass counts once, however many of its pieces use the method" with scenarios {
   sheet = "lot saddle: 4\nlimit loin: steaks: 3\n"
-  expect run_day(saddle, "product,price\nsteak,20\nloin,15\ntrim 80cl,5\n", sheet)
+  expect cutplan(run_day, saddle, "product,price\nsteak,20\nloin,15\ntrim 80cl,5\n", sheet)
     == CommandResult {
       stdout: """
         CUTTING INSTRUCTIONS      kg  per kg   value  margin
@@ -368,7 +357,7 @@ test "a carcass counts once, however many of its pieces use the method" with sce
 
 test "a limit has to match a method of the piece that it names" with scenarios {
   sheet = "lot fore: 2\nlimit fore: tomahawk: 1\n"
-  expect run_day(fore, prices, sheet) == CommandResult {
+  expect cutplan(run_day, fore, prices, sheet) == CommandResult {
     exit_code: 1,
     stderr: "sheet:2: no piece or large cut named \"fore\" has a method \"tomahawk\"\n",
   }
@@ -376,13 +365,13 @@ test "a limit has to match a method of the piece that it names" with scenarios {
 
 test "a lot has to name exactly one large cut" with scenarios {
   sheet = "lot rib: 2\n"
-  expect run_day(rib + rib.replace("rib: 20", "Rib: 15"), prices, sheet)
+  expect cutplan(run_day, rib + rib.replace("rib: 20", "Rib: 15"), prices, sheet)
     == CommandResult { exit_code: 1, stderr: "sheet:1: more than one large cut is named \"rib\"\n" }
 }
 
 test "with nothing planned, there's no summary, but the limits are still shown" with scenarios {
   sheet = "lot rib: 1000\nlimit rib: ribeye: 0\nlimit rib: tomahawk: 0\nlimit fore: grind: 1000"
-  expect run_day(fore + rib, prices, sheet) == CommandResult {
+  expect cutplan(run_day, fore + rib, prices, sheet) == CommandResult {
     exit_code: 4,
     stdout: """
       CUTTING INSTRUCTIONS           kg  per kg  value  margin
@@ -400,10 +389,10 @@ test "with nothing planned, there's no summary, but the limits are still shown" 
 }
 
 test "the sheet is only read once the other two files are right" with scenarios {
-  expect run_day("rib: 1 kg", "product,price\nx,y", none)
+  expect cutplan(run_day, "rib: 1 kg", "product,price\nx,y")
     == CommandResult { exit_code: 1, stderr: "spec:1: \"rib\" has no method under it\n" }
-  expect run_day(rib, prices + "shin,1", none)
+  expect cutplan(run_day, rib, prices + "shin,1")
     == CommandResult { exit_code: 1, stderr: "prices:9: \"shin\" is already on line 7\n" }
-  expect run_day(rib, prices, none)
+  expect cutplan(run_day, rib, prices)
     == CommandResult { exit_code: 2, stderr: "cutplan: \"sheet\": no such file or folder\n" }
 }

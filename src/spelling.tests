@@ -1,24 +1,13 @@
 // These tests type one name in several ways, and run the command on a simulated machine.
 import random { Rng }
-import server/scenarios { CommandResult, run_command, write_file }
-import ./main
+import server/scenarios { CommandResult }
+import ./machine { cutplan, with_heading }
 import ./samples
-
-fn run_with(command: Str, spec_text: Str, price_rows: Str, sheet_text: Str = "") -> CommandResult {
-  var seen = CommandResult {}
-  scenarios.run(main.main, autostart: false, () => {
-    write_file("spec", spec_text)
-    write_file("prices", "product,price\n{price_rows}")
-    write_file("sheet", sheet_text)
-    seen = run_command(command)
-  })
-
-  seen
-}
 
 test "a price for waste is refused, however its name is spelled" with scenarios {
   spec_text = "shank: 10 kg\n  method mince: labor 0\n    mince: 70%\n    waste bone: 30%\n"
-  expect run_with("plan spec prices", spec_text, "mince,5\nwaſte bone,1\n") == CommandResult {
+  prices_text = with_heading("mince,5\nwaſte bone,1\n")
+  expect cutplan("plan spec prices", spec_text, prices_text) == CommandResult {
     exit_code: 1,
     stderr: "prices:3: \"waſte bone\" is waste, which has no value; to price it, name it as a "
       + "product in both files\n",
@@ -42,9 +31,9 @@ test "a limit covers a piece whatever its spacing" with scenarios {
           method whole: labor 0
             roast: 100%
     """
-  price_rows = "strip steak,30\nroast,20\n"
+  prices_text = with_heading("strip steak,30\nroast,20\n")
   sheet_text = "lot full loin: 5\nlot short loin: 5\nlimit striploin: steaks: 2\n"
-  expect run_with("run spec prices sheet", spec_text, price_rows, sheet_text) == CommandResult {
+  expect cutplan("run spec prices sheet", spec_text, prices_text, sheet_text) == CommandResult {
     stdout: """
       CUTTING INSTRUCTIONS       kg  per kg     value  margin
 
@@ -103,9 +92,10 @@ test "the only space that counts is the one after a first word trim or waste" wi
         wastebone: 5%
         waste bone: 10%
     """
-  price_rows =
+  prices_text = with_heading(
     "strip loin,25\nstripsteak,30\ntrim 80CL,5\ntrim loin,3\ntrimloin,12\nwastebone,0.50\n"
-  expect run_with("plan spec prices", spec_text, price_rows) == CommandResult {
+  )
+  expect cutplan("plan spec prices", spec_text, prices_text) == CommandResult {
     stdout: """
       CUTTING INSTRUCTIONS      kg  per kg   value  margin
 
@@ -141,16 +131,17 @@ test "the only space that counts is the one after a first word trim or waste" wi
 
 test "names that differ only in their spaces are a repeat" with scenarios {
   spec_text = "shank: 10 kg\n  method bone in: labor 0\n    ribeye: 100%\n"
-  expect run_with("plan spec prices", spec_text, "mince,5\nribeye,30\nrib eye,31\n")
+  expect cutplan("plan spec prices", spec_text, with_heading("mince,5\nribeye,30\nrib eye,31\n"))
     == CommandResult { exit_code: 1, stderr: "prices:4: \"rib eye\" is already on line 3\n" }
-  expect run_with("check spec", spec_text + "  method bonein: labor 0\n    a: 100%", "")
+  expect cutplan("check spec", spec_text + "  method bonein: labor 0\n    a: 100%")
     == CommandResult { exit_code: 1, stderr: "spec:4: \"shank\" already has a method \"bonein\"\n" }
 
   sheet_text = "lot shank: 1\nlimit shank: bone in: 1\nlimit shank: bonein: 2"
-  expect run_with("run spec prices sheet", spec_text, "ribeye,30", sheet_text) == CommandResult {
-    exit_code: 1,
-    stderr: "sheet:3: \"shank: bonein\" already has a limit on line 2\n",
-  }
+  expect cutplan("run spec prices sheet", spec_text, with_heading("ribeye,30"), sheet_text)
+    == CommandResult {
+      exit_code: 1,
+      stderr: "sheet:3: \"shank: bonein\" already has a limit on line 2\n",
+    }
 }
 
 test "a Turkish name matches its own capitals" with scenarios {
@@ -168,9 +159,9 @@ test "a Turkish name matches its own capitals" with scenarios {
       method çek: labor 0
         kıyma: 100%
     """
-  price_rows = "osso buco,30\nKIYMA,20\n"
+  prices_text = with_heading("osso buco,30\nKIYMA,20\n")
   sheet_text = "lot ön kol: 5\nlot incik: 5\nlimit incik: dilim: 2\n"
-  expect run_with("run spec prices sheet", spec_text, price_rows, sheet_text) == CommandResult {
+  expect cutplan("run spec prices sheet", spec_text, prices_text, sheet_text) == CommandResult {
     stdout: """
       CUTTING INSTRUCTIONS       kg  per kg     value  margin
 
@@ -299,13 +290,13 @@ test "respelling the names changes no figure, count against a limit or exit code
   var rng = random.new(seed)
   (last_row, exit_code): (Str, u8) =
     each(("<waste>,0", 0), ("<waste>,1", 1), ("<waste bone>,1", 1), ("<strip steak>,31", 1))
-  price_rows = marked_prices + last_row
+  prices_text = with_heading(marked_prices + last_row)
   command = "run spec prices sheet"
-  plain = run_with(command, unmarked(marked_spec), unmarked(price_rows), unmarked(marked_sheet))
-  seen = run_with(
+  plain = cutplan(command, unmarked(marked_spec), unmarked(prices_text), unmarked(marked_sheet))
+  seen = cutplan(
     command,
     with_names_respelled(edit rng, marked_spec),
-    with_names_respelled(edit rng, price_rows),
+    with_names_respelled(edit rng, prices_text),
     with_names_respelled(edit rng, marked_sheet),
   )
 

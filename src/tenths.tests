@@ -1,6 +1,6 @@
 // These tests run `--tenths` on a simulated machine.
-import server/scenarios { CommandResult, run_command, write_file }
-import ./main
+import server/scenarios { CommandResult }
+import ./machine { cutplan }
 
 const rib = """
   rib: 40 kg
@@ -18,22 +18,10 @@ const rib = """
 const light_rib = rib.replace("40 kg", "38.7 kg")
 const rib_prices = "product,price\nribeye,27\ntomahawk,22\ntrim 50CL,2.1\n"
 
-fn run_with(command: Str, spec_text: Str, prices_text: Str, sheet_text: Str = "") -> CommandResult {
-  var seen = CommandResult {}
-  scenarios.run(main.main, autostart: false, () => {
-    write_file("spec", spec_text)
-    write_file("prices", prices_text)
-    write_file("sheet", sheet_text)
-    seen = run_command(command)
-  })
-
-  seen
-}
-
 test "the option may stand anywhere after plan" with scenarios {
   command =
     each("plan spec prices --tenths", "plan spec --tenths prices", "plan --tenths spec prices")
-  expect run_with(command, rib, rib_prices) == CommandResult {
+  expect cutplan(command, rib, rib_prices) == CommandResult {
     stdout: """
       CUTTING INSTRUCTIONS    kg  per kg   value  margin
 
@@ -73,7 +61,7 @@ test "a piece's own shares are in tenths too" with scenarios {
 
     """
   prices = "product,price\nstrip steak,31\nstriploin,25\nsirloin,12.5\ntrim 50CL,2.1\n"
-  expect run_with("plan --tenths spec prices", cuts, prices) == CommandResult {
+  expect cutplan("plan --tenths spec prices", cuts, prices) == CommandResult {
     stdout: """
       CUTTING INSTRUCTIONS    kg  per kg   value  margin
 
@@ -115,7 +103,7 @@ test "methods that look alike in tenths are still compared on grams" with scenar
 
     """
   prices = "product,price\nsirloin,12.5\n"
-  expect run_with("plan spec prices --tenths", cuts, prices) == CommandResult {
+  expect cutplan("plan spec prices --tenths", cuts, prices) == CommandResult {
     stdout: """
       CUTTING INSTRUCTIONS    kg  per kg   value  margin
 
@@ -145,7 +133,7 @@ test "a share that's shown as 0.0 keeps its row and its value" with scenarios {
 
     """
   prices = "product,price\ntopside,9.8\ntrim 80CL,5.2\n"
-  expect run_with("plan spec prices --tenths", cuts, prices) == CommandResult {
+  expect cutplan("plan spec prices --tenths", cuts, prices) == CommandResult {
     stdout: """
       CUTTING INSTRUCTIONS    kg  per kg   value  margin
 
@@ -176,7 +164,7 @@ test "a batch's row and the summary start from the true weights" with scenarios 
     "run --tenths spec prices sheet",
   )
   sheet = "lot rib: 120\nlimit rib: tomahawk: 20\n"
-  expect run_with(command, light_rib, rib_prices, sheet) == CommandResult {
+  expect cutplan(command, light_rib, rib_prices, sheet) == CommandResult {
     stdout: """
       CUTTING INSTRUCTIONS       kg  per kg      value  margin
 
@@ -216,7 +204,7 @@ test "a batch's row and the summary start from the true weights" with scenarios 
 
 test "a cut that isn't planned is in tenths too" with scenarios {
   round = "round: 36.48 kg\n  method seamed: labor 14\n    topside: 80%\n    waste bone: 20%\n"
-  expect run_with("plan spec prices --tenths", rib + round, rib_prices) == CommandResult {
+  expect cutplan("plan spec prices --tenths", rib + round, rib_prices) == CommandResult {
     exit_code: 3,
     stderr: "spec:12: no price for \"topside\"\n",
     stdout: """
@@ -246,7 +234,7 @@ test "a cut that isn't planned is in tenths too" with scenarios {
 }
 
 test "without the option, weights are to the gram" with scenarios {
-  expect run_with("plan spec prices", light_rib, rib_prices) == CommandResult {
+  expect cutplan("plan spec prices", light_rib, rib_prices) == CommandResult {
     stdout: """
       CUTTING INSTRUCTIONS      kg  per kg   value  margin
 
@@ -273,12 +261,12 @@ test "without the option, weights are to the gram" with scenarios {
 
 test "the option is a wrong command line for check, or before the command's name" with scenarios {
   command = each("check spec --tenths", "check --tenths spec", "--tenths plan spec prices")
-  result = run_with(command, rib, rib_prices)
+  result = cutplan(command, rib, rib_prices)
   expect result.exit_code == 2 and result.stdout == "" and result.stderr.contains("--tenths")
 }
 
 test "the help mentions the option" with scenarios {
-  result = run_with(each("--help", "plan --help", "run --help"), rib, rib_prices)
+  result = cutplan(each("--help", "plan --help", "run --help"), rib, rib_prices)
   expect result.exit_code == 0 and result.stdout.contains("--tenths")
 }
 
@@ -295,7 +283,7 @@ test "a method's shares add up to the piece as it's shown, and so does the summa
         neck: 33.3%
     """
   prices = "product,price\nblade,1\nneck,1\nsteak,1\ntrim A,1\n"
-  expect run_with("plan spec prices --tenths", cuts, prices) == CommandResult {
+  expect cutplan("plan spec prices --tenths", cuts, prices) == CommandResult {
     stdout: """
       CUTTING INSTRUCTIONS    kg  per kg  value  margin
 
