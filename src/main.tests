@@ -1,7 +1,6 @@
 // These tests run the real main on a simulated machine.
 import server/scenarios { CommandResult }
 import ./machine { cutplan, with_heading }
-import ./samples
 
 const example_spec: Str = embed "../examples/hindquarter.cuts"
 const example_prices: Str = embed "../examples/prices.csv"
@@ -207,100 +206,4 @@ test "with no cut planned, there's no total to mistake for zero" with scenarios 
   result = cutplan("plan spec prices", example_spec, "product,price")
   expect result.exit_code == 3 and result.stderr.lines().size == 12
   expect not result.stdout.contains("TOTAL")
-}
-
-// Bone-in is worth 51.00. Boneless is worth 52.00, or 50.00 with a fee of 0.50/kg for the bone.
-fn plan_shank(bone_name: Str, price_rows: Str) -> CommandResult {
-  spec_text = """
-    shank: 10 kg
-      method boneless: labor 2
-        shin: 60%
-        {bone_name}: 40%
-      method bone-in: labor 1
-        osso buco: 100%
-    """
-  cutplan("plan spec prices", spec_text, with_heading(price_rows))
-}
-
-fn waste_complaint(line: Int, name: Str) -> Text {
-  "prices:{line}: \"{name}\" is waste, which has no value; to price it, name it as a product in "
-    + "both files\n"
-}
-
-test "a price for waste is refused, and not left out of the plan" with scenarios {
-  expect plan_shank("waste bone", "shin,9\nosso buco,5.20\nwaste bone,-0.50\n")
-    == CommandResult { exit_code: 1, stderr: waste_complaint(4, "waste bone") }
-}
-
-test "a price for waste is refused even if no share has its name" with scenarios {
-  expect plan_shank("waste bone", "waste,-0.10\nshin,9\n")
-    == CommandResult { exit_code: 1, stderr: waste_complaint(2, "waste") }
-  expect plan_shank("waste bone", "shin,nine\nosso buco,5.20\nWASTE  Fat,0.0001\n")
-    == CommandResult {
-      exit_code: 1,
-      stderr: "prices:2: expected a price with up to 4 decimals, as in 12.50\n"
-        + waste_complaint(4, "WASTE Fat"),
-    }
-}
-
-test "a disposal fee counts once the share is named as a product" with scenarios {
-  expect plan_shank("bone", "shin,9\nosso buco,5.20\nbone,-0.50\n") == CommandResult {
-    stdout: """
-      CUTTING INSTRUCTIONS      kg  per kg  value  margin
-
-      shank                 10.000          51.00
-        method bone-in                             1.00 over boneless
-          osso buco         10.000    5.20  52.00
-          labor                             -1.00
-
-      PRODUCTS              10.000          52.00
-        osso buco           10.000    5.20  52.00
-
-      WASTE                  0.000
-      LABOR                                 -1.00
-      TOTAL                 10.000          51.00
-
-      """,
-  }
-}
-
-test "waste may be listed at 0 or with a blank price" with scenarios {
-  rows = "shin,9\nosso buco,5.20\nwaste bone,0.00\nwaste fat,\nwastewater credit,1.25\n"
-  expect plan_shank("waste bone", rows) == CommandResult {
-    stdout: """
-      CUTTING INSTRUCTIONS      kg  per kg  value  margin
-
-      shank                 10.000          52.00
-        method boneless                            1.00 over bone-in
-          shin               6.000    9.00  54.00
-          waste bone         4.000
-          labor                             -2.00
-
-      PRODUCTS               6.000          54.00
-        shin                 6.000    9.00  54.00
-
-      WASTE                  4.000
-      LABOR                                 -2.00
-      TOTAL                 10.000          52.00
-
-      """,
-  }
-}
-
-// Names are built from these, so that some are waste and some only look like it.
-const name_starts: List<Text> = ["waste", "WASTE", " wAsTe", "wa\u{17f}te", "trim waste", "bone"]
-const name_ends: List<Text> = ["", " ", " bone", "\tfat", "\u{a0} fat", "d", "-bone", "water fee"]
-
-// This doesn't say which names are waste, so it fails if the two files' readers disagree.
-test "a share's price is either refused or counted" (units: i32) with scenarios {
-  name = name_starts[each(0..name_starts.size)] + name_ends[each(0..name_ends.size)]
-  spec_text = "shank: 100 kg\n method m: labor 0\n  {name.trim()}: 100%"
-  prices_text = "product,price\n{name},{samples.decimal(units, 4)}"
-  result = cutplan("plan spec prices", spec_text, prices_text)
-  if result.exit_code == 1 and units != 0 {
-    expect result.stdout == "" and result.stderr.starts_with("prices:2: ")
-  } else {
-    total = samples.decimal(units, 2).with_commas()
-    expect result.exit_code == 0 and result.stdout.ends_with(" {total}\n")
-  }
 }

@@ -1,11 +1,6 @@
 import random
+import ./complaints { complaints }
 import ./samples { Recipe, tidy }
-
-// Each problem with a specification, as its line number and message.
-fn complaints(text: Str) -> List<Text> {
-  _ = parse(text) catch e { return e.list.map(each => "{each.line}: {each.message}") }
-  []
-}
 
 // A specification whose only method has these lines under it, from line 3 on.
 fn with_shares(lines: [Str]) -> Text {
@@ -32,17 +27,17 @@ test "pieces and methods nest" {
 }
 
 test "the shares have to total exactly 100%" {
-  expect complaints(with_shares(["a: 33.3333%", "b: 66.6667%", "waste: 0%"])).is_empty()
-  expect complaints(with_shares(["a: 33.3333%", "b: 66.6666%"]))
+  expect complaints(parse, with_shares(["a: 33.3333%", "b: 66.6667%", "waste: 0%"])).is_empty()
+  expect complaints(parse, with_shares(["a: 33.3333%", "b: 66.6666%"]))
     == [`2: the shares of method "a" total 99.9999%, which is 0.0001% short`]
-  expect complaints(with_shares(["a: 100%", "waste: 2.5%"]))
+  expect complaints(parse, with_shares(["a: 100%", "waste: 2.5%"]))
     == [`2: the shares of method "a" total 102.5%, which is 2.5% over`]
-  expect complaints(with_shares([]))
+  expect complaints(parse, with_shares([]))
     == [`2: the shares of method "a" total 0%, which is 100% short`]
 }
 
 test "a wrong total doesn't hide another, above it or below it" {
-  expect complaints(with_shares(["rib: 90%", "  method b: labor 0", "    steak: 99%"])) == [
+  expect complaints(parse, with_shares(["rib: 90%", "  method b: labor 0", "    steak: 99%"])) == [
     `2: the shares of method "a" total 90%, which is 10% short`,
     `4: the shares of method "b" total 99%, which is 1% short`,
   ]
@@ -50,28 +45,31 @@ test "a wrong total doesn't hide another, above it or below it" {
 
 test "a bad share is reported once, and isn't counted as a wrong total" {
   line = each("a", "a: 50", "a: 5 kg", "a: -1%", "a: 101%", "a: 0.00001%", "a: 1,5%")
-  expect complaints(with_shares([line]))
+  expect complaints(parse, with_shares([line]))
     == [`3: expected a share from 0% to 100%, with up to 4 decimals, as in "steak: 12.5%"`]
 }
 
 test "a line in the wrong place, or with a part missing, is refused" {
-  expect complaints("# nothing") == ["1: there are no cuts"]
-  expect complaints("loin: 1 kg") == [`1: "loin" has no method under it`]
-  expect complaints("method a: labor 0") == [`1: expected a large cut, as in "loin: 12.5 kg"`]
-  expect complaints(": 1 kg\n method a: labor 0\n  b: 100%")
+  expect complaints(parse, "# nothing") == ["1: there are no cuts"]
+  expect complaints(parse, "loin: 1 kg") == [`1: "loin" has no method under it`]
+  expect complaints(parse, "method a: labor 0")
     == [`1: expected a large cut, as in "loin: 12.5 kg"`]
-  expect complaints("loin: 1 kg\n  steak: 100%")
+  expect complaints(parse, ": 1 kg\n method a: labor 0\n  b: 100%")
+    == [`1: expected a large cut, as in "loin: 12.5 kg"`]
+  expect complaints(parse, "loin: 1 kg\n  steak: 100%")
     == [`2: expected a method, as in "method steaks: labor 4.50"`]
-  expect complaints(with_shares(["method b: labor 0"]))
+  expect complaints(parse, with_shares(["method b: labor 0"]))
     == ["3: a method goes under the piece that it divides"]
-  expect complaints(with_shares([": 100%"])) == ["3: the share has no name"]
-  expect complaints(with_shares(["trim: 100%"])) == [`3: trimmings need a grade, as in "trim 80CL"`]
-  expect complaints(with_shares([each("trim A: 100%", "waste: 100%"), "  method b: labor 0"]))
+  expect complaints(parse, with_shares([": 100%"])) == ["3: the share has no name"]
+  expect complaints(parse, with_shares(["trim: 100%"]))
+    == [`3: trimmings need a grade, as in "trim 80CL"`]
+  share = each("trim A: 100%", "waste: 100%")
+  expect complaints(parse, with_shares([share, "  method b: labor 0"]))
     == ["3: waste and trimmings can't be divided further"]
 }
 
 test "two methods for one piece can't share a name" {
-  expect complaints(with_shares(["a: 100%"]) + "  method A: labor 1\n    b: 100%")
+  expect complaints(parse, with_shares(["a: 100%"]) + "  method A: labor 1\n    b: 100%")
     == [`4: "loin" already has a method "A"`]
 }
 
@@ -82,7 +80,7 @@ fn between_methods(comment: Str) -> Text {
 
 test "a comment that could be the next method's cut is refused, even if it's been reworded" {
   comment = each("#rib: 5KG", "# rib: 0 kg", "# rib: 5,5 kg today", "# sold out: rib: 5 kg")
-  expect complaints(between_methods(comment)) == [
+  expect complaints(parse, between_methods(comment)) == [
     "4: this comment reads as a cut or a piece, but the method on line 5 isn't commented out with it",
   ]
 }
@@ -102,36 +100,38 @@ test "any amount that a cut or a share may have counts as one in a comment" {
     .map(number => number + unit)
     .filter(amount => parse_weight(amount) is not none or parse_percent(amount) is not none)
   expect amounts.size > 100
-  expect amounts.filter(amount => complaints(between_methods("# rib: {amount}")).is_empty()) == []
+  expect amounts.filter(amount => complaints(parse, between_methods("# rib: {amount}")).is_empty())
+    == []
 }
 
 test "a space that looks like any other doesn't hide an amount" {
   space = each("\t", "\u{a0}", "\u{2007}", "\u{2009}", "\u{202f}", "\u{3000}")
   comment = each("rib: 5 kg", "eye: 20 %", "rib: 1 000,5 kg", "rib: 5e0 kg", "gone: rib: 5 kg")
-  expect complaints(between_methods("# " + comment.replace(" ", space))).size == 1
+  expect complaints(parse, between_methods("# " + comment.replace(" ", space))).size == 1
 }
 
 test "punctuation and spaces before a unit are an amount only with a digit among them" {
   unit = each("kg", "%")
   for text in all_texts("5.,+- \t\u{a0}", 3) {
-    expect complaints(between_methods("# since 2027: {text}{unit} of 5")).size == Int(text.has('5'))
+    expect complaints(parse, between_methods("# since 2027: {text}{unit} of 5")).size
+      == Int(text.has('5'))
   }
 
   word = each("e", "inf", "NaN", "in")
-  expect complaints(between_methods("# units: {word} {unit}")).is_empty()
+  expect complaints(parse, between_methods("# units: {word} {unit}")).is_empty()
 }
 
 test "a tab anywhere in a comment's margin counts as one space" {
   for margin in all_texts("# \t", 6).filter(text => text.has('#')) {
     spaced = margin.replace("\t", " ")
-    expect complaints(between_methods("{margin}rib: 5 kg"))
-      == complaints(between_methods("{spaced}rib: 5 kg"))
+    expect complaints(parse, between_methods("{margin}rib: 5 kg"))
+      == complaints(parse, between_methods("{spaced}rib: 5 kg"))
   }
 }
 
 test "a product isn't divided by the methods of a piece that's commented out" {
   lines: List<Str> = ["a: 100%", "# b: 26%", "", "  # why", "  method c: labor 0", "    d: 100%"]
-  expect complaints(with_shares(lines)) == [
+  expect complaints(parse, with_shares(lines)) == [
     "4: this comment reads as a cut or a piece, but the method on line 7 isn't commented out with it",
   ]
 }
@@ -144,7 +144,7 @@ test "other comments may stand above a method" {
     "  # usual weight: 5 kg",
     "#    waste: 5%",
   )
-  expect complaints(between_methods(comment)).is_empty()
+  expect complaints(parse, between_methods(comment)).is_empty()
 }
 
 // These are the limits that README.md gives.
@@ -339,7 +339,7 @@ test "a method is refused if its piece is commented out" (seed: u64) {
 
     piece_at =
       depths[..at].find_last_where(depth => depth < depths[at]) else panic("it has a piece")
-    expect not complaints(commented_out(edit rng, lines, piece_at, at)).is_empty()
+    expect not complaints(parse, commented_out(edit rng, lines, piece_at, at)).is_empty()
   }
 }
 
@@ -354,7 +354,7 @@ test "a whole cut or method can be commented out, which is the same as deleting 
     end = at + 1 + size
     blanked = lines[..at].join("") + "\n".repeat(end - at) + lines[end..].join("")
     commented = commented_out(edit rng, lines, at, end)
-    expect complaints(commented) == complaints(blanked)
-    if complaints(blanked).is_empty() { expect parse(commented) == parse(blanked) }
+    expect complaints(parse, commented) == complaints(parse, blanked)
+    if complaints(parse, blanked).is_empty() { expect parse(commented) == parse(blanked) }
   }
 }

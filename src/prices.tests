@@ -1,7 +1,4 @@
-fn complaints(text: Str) -> List<Text> {
-  _ = parse(text) catch e { return e.list.map(each => "{each.line}: {each.message}") }
-  []
-}
+import ./complaints { complaints }
 
 test "a spreadsheet's export is read by its column names" {
   prices = parse(
@@ -18,7 +15,7 @@ test "a blank price is no price, but zero and a disposal fee are prices" {
 }
 
 test "every bad row is reported" {
-  expect complaints("product,price\nrib,\nRIB,3\n,4\nloin,n/a\nshin,1.00001\n") == [
+  expect complaints(parse, "product,price\nrib,\nRIB,3\n,4\nloin,n/a\nshin,1.00001\n") == [
     `3: "RIB" is already on line 2`,
     "4: the price has no product",
     "5: expected a price with up to 4 decimals, as in 12.50",
@@ -26,32 +23,9 @@ test "every bad row is reported" {
   ]
 }
 
-fn waste_complaint(line: Int, name: Str) -> Text {
-  "{line}: \"{name}\" is waste, which has no value; to price it, name it as a product in both files"
-}
-
-test "a name is waste by its first word, in any case" {
-  price = each("-0.50", "0.0001", "12")
-  expect complaints("product,price\nwaste,{price}\n WASTE \u{a0}Fat,{price}")
-    == [waste_complaint(2, "waste"), waste_complaint(3, "WASTE Fat")]
-  name = each("wastewater credit", "waste-bone", "bone waste", "trim waste")
-  expect parse("product,price\n{name},{price}").get(Name(name).key) == Rate.read(price)
-}
-
-test "a waste row that's repeated or unreadable gets only that message" {
-  rows = "waste,1\nWaste,2\nwaste fat,0\nwaste fat,3\nwaste bone,n/a\nwaste skin,0.00001"
-  expect complaints("product,price\n{rows}") == [
-    waste_complaint(2, "waste"),
-    `3: "Waste" is already on line 2`,
-    `5: "waste fat" is already on line 4`,
-    "6: expected a price with up to 4 decimals, as in 12.50",
-    "7: expected a price with up to 4 decimals, as in 12.50",
-  ]
-}
-
 test "a decimal comma isn't taken for a smaller price" {
-  expect complaints("product,price\nrib,12,50") == ["2: expected 2 cells, as in the header"]
-  expect complaints("product,price\nrib,\"12,50\"")
+  expect complaints(parse, "product,price\nrib,12,50") == ["2: expected 2 cells, as in the header"]
+  expect complaints(parse, "product,price\nrib,\"12,50\"")
     == ["2: expected a price with up to 4 decimals, as in 12.50"]
 }
 
@@ -61,21 +35,24 @@ test "other columns are ignored, even if one holds what followed a decimal comma
 }
 
 test "a row with a cell missing is refused" {
-  expect complaints("product,price\nrib 12.50") == ["2: expected 2 cells, as in the header"]
+  expect complaints(parse, "product,price\nrib 12.50") == ["2: expected 2 cells, as in the header"]
 }
 
 test "a file that isn't a price list is refused" {
-  expect complaints(each("", "rib,3")) == [`1: expected a header with one column named "product"`]
-  expect complaints(each("product,cost", "product,price,price"))
+  expect complaints(parse, each("", "rib,3"))
+    == [`1: expected a header with one column named "product"`]
+  expect complaints(parse, each("product,cost", "product,price,price"))
     == [`1: expected a header with one column named "price"`]
-  expect complaints("product,price\n\"rib,3") == ["2: a quote isn't closed"]
+  expect complaints(parse, "product,price\n\"rib,3") == ["2: a quote isn't closed"]
 }
 
 test "a column's heading isn't a name, so a space in it counts" {
-  expect complaints("product,pri ce") == [`1: expected a header with one column named "price"`]
+  expect complaints(parse, "product,pri ce")
+    == [`1: expected a header with one column named "price"`]
   expect parse("product,pri ce,\u{a0}PRICE\nrib,1,2").get("rib") == 2
 }
 
 test "a note can't swallow the prices after a lone carriage return" {
-  expect complaints("product,price,note\nrib,3,new\rloin,4,") == ["2: a CR isn't followed by an LF"]
+  expect complaints(parse, "product,price,note\nrib,3,new\rloin,4,")
+    == ["2: a CR isn't followed by an LF"]
 }

@@ -1,3 +1,4 @@
+import ./complaints { complaints }
 import ./notation
 
 const spec_text = """
@@ -17,20 +18,16 @@ const spec_text = """
       roast: 100%
   """
 
-fn lots_of(text: Str) -> List<Lot> { parse(text, notation.parse(spec_text)).lots }
-
-fn limits_of(text: Str) -> List<Text> {
-  limits = parse("{text}\nlot side: 1", notation.parse(spec_text)).limits
-  limits.map((_, limit) => "{limit.piece.text}|{limit.method.text}|{limit.allowed}")
+fn parse_sheet(text: Str) -> Sheet {
+  cuts = notation.parse(spec_text) catch _ { panic("the specification is right") }
+  parse(text, cuts)
 }
 
-fn mistakes(text: Str) -> List<Text> {
-  cuts = notation.parse(spec_text) catch _ { panic("the specification is right") }
-  _ = parse(text, cuts) catch problems {
-    return problems.list.map(problem => "{problem.line}: {problem.message}")
-  }
+fn lots_of(text: Str) -> List<Lot> { parse_sheet(text).lots }
 
-  []
+fn limits_of(text: Str) -> List<Text> {
+  limits = parse_sheet("{text}\nlot side: 1").limits
+  limits.map((_, limit) => "{limit.piece.text}|{limit.method.text}|{limit.allowed}")
 }
 
 const bad_line = `expected a line like "lot side: 120" or "limit rib: tomahawk: 19"`
@@ -60,18 +57,18 @@ test "a limit names a method at any depth, under any cut, and keeps its spelling
 
 test "a count is plain digits, within its range" {
   count = each("", "-1", "+1", "1.0", "1,000", "1_000", "1 0", "1e3", "1000001", "9".repeat(30))
-  expect mistakes("lot side: {count}\nlimit side: primals: {count}")
+  expect complaints(parse_sheet, "lot side: {count}\nlimit side: primals: {count}")
     == ["1: {bad_count}", "2: {bad_allowance}"]
-  expect mistakes("lot side: 0") == ["1: {bad_count}"]
+  expect complaints(parse_sheet, "lot side: 0") == ["1: {bad_count}"]
 }
 
 test "a bad weight doesn't fall back on the specification's" {
   weight = each("", "5", "0 kg", "-5 kg", "1.0001 kg", "5 lb", "2 x 5 kg", "# 5 kg")
-  expect mistakes("lot side: 2 x {weight}") == ["1: {bad_weight}"]
+  expect complaints(parse_sheet, "lot side: 2 x {weight}") == ["1: {bad_weight}"]
 }
 
 test "all of a sheet's mistakes are listed together, by line" {
-  expect mistakes("""
+  expect complaints(parse_sheet, """
     lot rib #109: 0
     lot shin: 1
     lots side: 1
@@ -96,10 +93,11 @@ test "all of a sheet's mistakes are listed together, by line" {
 
 test "a keyword isn't a name, so only its case may vary" {
   line = each("LİMİT side: primals: 1", "limitside: primals: 1", "l ot side: 1")
-  expect mistakes("lot side: 1\n{line}") == ["2: {bad_line}"]
+  expect complaints(parse_sheet, "lot side: 1\n{line}") == ["2: {bad_line}"]
 }
 
 test "a sheet needs a lot" {
-  expect mistakes(each("", "# lot side: 1", "limit side: primals: 1")) == ["1: there are no lots"]
-  expect mistakes("\nside: 1") == ["1: there are no lots", "2: {bad_line}"]
+  expect complaints(parse_sheet, each("", "# lot side: 1", "limit side: primals: 1"))
+    == ["1: there are no lots"]
+  expect complaints(parse_sheet, "\nside: 1") == ["1: there are no lots", "2: {bad_line}"]
 }

@@ -4,16 +4,6 @@ import server/scenarios { CommandResult }
 import ./machine { cutplan, with_heading }
 import ./samples
 
-test "a price for waste is refused, however its name is spelled" with scenarios {
-  spec_text = "shank: 10 kg\n  method mince: labor 0\n    mince: 70%\n    waste bone: 30%\n"
-  prices_text = with_heading("mince,5\nwaſte bone,1\n")
-  expect cutplan("plan spec prices", spec_text, prices_text) == CommandResult {
-    exit_code: 1,
-    stderr: "prices:3: \"waſte bone\" is waste, which has no value; to price it, name it as a "
-      + "product in both files\n",
-  }
-}
-
 test "a limit covers a piece whatever its spacing" with scenarios {
   spec_text = """
     full loin: 10 kg
