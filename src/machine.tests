@@ -2,6 +2,9 @@
 import server/scenarios { CommandResult, run_command, write_file }
 import ./main
 
+pub const example_spec: Str = embed "../examples/hindquarter.cuts"
+pub const example_prices: Str = embed "../examples/prices.csv"
+
 // The command line can name the files "spec", "prices" and "sheet". One that isn't given is
 // missing.
 pub fn cutplan(
