@@ -7,6 +7,25 @@ test "check accepts the example" with scenarios {
     == CommandResult { stdout: "Every method's yields add up.\n" }
 }
 
+test "check adds up an inner method's shares to the last decimal" with scenarios {
+  spec_text = """
+    rib: 12 kg
+      method seamed: labor 3
+        eye: 60%
+          method steaks: labor 0 + 0.5/kg
+            ribeye: 90%
+            trim 50CL: 10%
+        trim 50CL: 25%
+        waste bone: 15%
+    """
+  expect cutplan("check spec", spec_text)
+    == CommandResult { stdout: "Every method's yields add up.\n" }
+  expect cutplan("check spec", spec_text.replace("90%", "89.9999%")) == CommandResult {
+    exit_code: 1,
+    stderr: "spec:4: the shares of method \"steaks\" total 99.9999%, which is 0.0001% short\n",
+  }
+}
+
 test "check lists every problem, with its file and line" with scenarios {
   spec_text = "loin: 1 kg\n  method a: labor 0\n    steak: 99%\nri\u{1b}b: 2 kg\n"
   expect cutplan("check spec", spec_text) == CommandResult {

@@ -95,3 +95,104 @@ test "with no cut planned, there's no total to mistake for zero" with scenarios 
   expect result.exit_code == 3 and result.stderr.lines().size == 12
   expect not result.stdout.contains("TOTAL")
 }
+
+test "a tie goes to the first method, but a lead of less than a cent wins" with scenarios {
+  spec_text = """
+    shank: 10 kg
+      method mince: labor 0
+        mince: 100%
+      method sliced: labor 2
+        osso buco: 100%
+    neck: 1 kg
+      method mince: labor 0
+        mince: 100%
+      method diced: labor 0
+        stew: 100%
+    """
+  prices_text = "product,price\nmince,5\nosso buco,5.2\nstew,5.004\n"
+  expect cutplan("plan spec prices", spec_text, prices_text) == CommandResult {
+    stdout: """
+      CUTTING INSTRUCTIONS      kg  per kg  value  margin
+
+      shank                 10.000          50.00
+        method mince                               tied with sliced
+          mince             10.000    5.00  50.00
+          labor                              0.00
+
+      neck                   1.000           5.00
+        method diced                               less than 0.01 over mince
+          stew               1.000   5.004   5.00
+          labor                              0.00
+
+      PRODUCTS              11.000          55.00
+        mince               10.000    5.00  50.00
+        stew                 1.000   5.004   5.00
+
+      WASTE                  0.000
+      LABOR                                  0.00
+      TOTAL                 11.000          55.00
+
+      """,
+  }
+}
+
+test "a cut that starts with # and a digit is planned" with scenarios {
+  spec_text = """
+    #7-bone chuck: 5 kg
+      method whole: labor 1
+        chuck roast: 100%
+    """
+  prices_text = "product,price\nchuck roast,8\n"
+  expect cutplan("plan spec prices", spec_text, prices_text) == CommandResult {
+    stdout: """
+      CUTTING INSTRUCTIONS     kg  per kg  value  margin
+
+      #7-bone chuck         5.000          39.00
+        method whole                              only method
+          chuck roast       5.000    8.00  40.00
+          labor                            -1.00
+
+      PRODUCTS              5.000          40.00
+        chuck roast         5.000    8.00  40.00
+
+      WASTE                 0.000
+      LABOR                                -1.00
+      TOTAL                 5.000          39.00
+
+      """,
+  }
+}
+
+test "a cut that loses money by every method is cut by the one that loses least" with scenarios {
+  spec_text = """
+    head: 1 kg
+      method render: labor 1
+        bone: 100%
+      method pick: labor 2
+        cheek: 33.3333%
+        bone: 33.3334%
+        waste: 33.3333%
+    """
+  prices_text = "product,price\ncheek,3\nbone,-0.3\n"
+  expect cutplan("plan spec prices", spec_text, prices_text) == CommandResult {
+    stdout: """
+      CUTTING INSTRUCTIONS     kg  per kg  value  margin
+
+      head                  1.000          -1.10
+        method pick                               0.20 over render
+          cheek             0.333    3.00   1.00
+          bone              0.334   -0.30  -0.10
+          waste             0.333
+          labor                            -2.00
+
+      PRODUCTS              0.667           0.90
+        bone                0.334   -0.30  -0.10
+        cheek               0.333    3.00   1.00
+
+      WASTE                 0.333
+      LABOR                                -2.00
+      TOTAL                 1.000          -1.10
+
+      """,
+  }
+}

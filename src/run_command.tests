@@ -396,3 +396,67 @@ test "the sheet is only read once the other two files are right" with scenarios 
   expect cutplan(run_day, rib, prices)
     == CommandResult { exit_code: 2, stderr: "cutplan: \"sheet\": no such file or folder\n" }
 }
+
+test "the total is rounded from the exact values, and not from the lots' rows" with scenarios {
+  spec_text = """
+    tail: 1.001 kg
+      method whole: labor 0
+        oxtail: 100%
+    """
+  prices_text = "product,price\noxtail,4\n"
+  sheet = "lot tail: 1\nlot tail: 1\nlot tail: 1\n"
+  expect cutplan(run_day, spec_text, prices_text, sheet) == CommandResult {
+    stdout: """
+      CUTTING INSTRUCTIONS     kg  per kg  value  margin
+
+      LOT 1: 1 of 1         1.001           4.00
+      tail                  1.001           4.00
+        method whole                              only method
+          oxtail            1.001    4.00   4.00
+          labor                             0.00
+
+      LOT 2: 1 of 1         1.001           4.00
+      tail                  1.001           4.00
+        method whole                              only method
+          oxtail            1.001    4.00   4.00
+          labor                             0.00
+
+      LOT 3: 1 of 1         1.001           4.00
+      tail                  1.001           4.00
+        method whole                              only method
+          oxtail            1.001    4.00   4.00
+          labor                             0.00
+
+      PRODUCTS              3.003          12.01
+        oxtail              3.003    4.00  12.01
+
+      WASTE                 0.000
+      LABOR                                 0.00
+      TOTAL                 3.003          12.01
+
+      """,
+  }
+}
+
+test "a limit of 0 on a cut's only method leaves its lot unplanned" with scenarios {
+  spec_text = """
+    rib: 20 kg
+      method tomahawk: labor 6
+        tomahawk: 100%
+    """
+  prices_text = "product,price\ntomahawk,22\n"
+  sheet = "lot rib: 3\nlimit rib: tomahawk: 0\n"
+  expect cutplan(run_day, spec_text, prices_text, sheet) == CommandResult {
+    exit_code: 4,
+    stdout: """
+      CUTTING INSTRUCTIONS      kg  per kg  value  margin
+
+      LOT 1: 3 of 3         60.000
+      rib                   20.000                 NOT PLANNED: no method is left
+
+      LIMITS
+        rib: tomahawk                              0 of 0 used
+
+      """,
+  }
+}

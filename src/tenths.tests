@@ -314,3 +314,38 @@ test "a method's shares add up to the piece as it's shown, and so does the summa
       """,
   }
 }
+
+test "the summary's tenths can differ from those in the instructions" with scenarios {
+  spec_text = """
+    loin: 30 kg
+      method boneless: labor 9
+        trim 80CL: 10.5%
+        tenderloin: 10.5%
+        sirloin: 79%
+    """
+  prices_text = "product,price\ntenderloin,44\nsirloin,12.5\ntrim 80CL,5.2\n"
+  expect cutplan("plan spec prices --tenths", spec_text, prices_text) == CommandResult {
+    stdout: """
+      CUTTING INSTRUCTIONS    kg  per kg   value  margin
+
+      loin                  30.0          442.23
+        method boneless                           only method
+          trim 80CL          3.2    5.20   16.38
+          tenderloin         3.1   44.00  138.60
+          sirloin           23.7   12.50  296.25
+          labor                            -9.00
+
+      PRODUCTS              26.9          434.85
+        sirloin             23.7   12.50  296.25
+        tenderloin           3.2   44.00  138.60
+
+      TRIM POOLS             3.1           16.38
+        trim 80CL            3.1    5.20   16.38
+
+      WASTE                  0.0
+      LABOR                                -9.00
+      TOTAL                 30.0          442.23
+
+      """,
+  }
+}
