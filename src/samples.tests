@@ -9,16 +9,23 @@ pub data Part { name: Text, millionths: Int, becomes: Becomes }
 // A good is a position in `goods`.
 pub type Becomes = good(Int) | waste | piece(List<Recipe>)
 
-// The ways to type each good. The last two are trimmings.
-pub const goods: List<List<Text>> = [
+// The ways to type each good.
+const products: List<List<Text>> = [
   ["#109 rib", "#109  RIB", "#109rib", "#109 RİB"],
   ["entrecôte", "ENTRECÔTE", "entreco\u{302}te"],
   ["strip steak", "StripSteak"],
   ["striploin", "Strip Loin", "strıploın"],
   ["trimmed loin", "Trimmed Loin"],
+]
+
+const trimmings: List<List<Text>> = [
   ["trim 50CL", "Trim  50cl", "TRİM 50CL"],
   ["trim 80CL", "TRIM 80CL", "trim\u{a0}80cl", "trim 80 CL"],
 ]
+
+pub const goods = products + trimmings
+
+pub fn is_trim(good: Int) -> Bool { good >= products.size }
 
 // The ways to type each piece.
 const pieces: List<List<Text>> = [
