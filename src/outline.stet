@@ -1,6 +1,7 @@
 // Reads indented lines of the form `label: value` into a tree. What they mean is left to the
 // caller.
 import unicode
+import ./line_syntax { check_ending, is_comment, label_of, split_lines, value_of }
 import ./problems { Problem }
 
 pub data Node {
@@ -62,24 +63,6 @@ fn content_lines(text: Str) -> List<Line> {
   lines
 }
 
-pub fn split_lines(text: Str) -> List<Str> { text.trim_prefix("\u{feff}").lines() }
-
-pub fn check_ending(line: Int, content: Str) {
-  if content.chars.any(is_line_break) {
-    fail Problem { line, message: "end each line with LF or CR LF" }
-  }
-}
-
-// An editor may show what follows one of these as a line of its own, which a comment would swallow.
-fn is_line_break(char: Char) -> Bool {
-  char is '\r' | '\u{b}' | '\u{c}' | '\u{85}' | '\u{2028}' | '\u{2029}'
-}
-
-// "#109 rib" is a name.
-pub fn is_comment(content: Str) -> Bool {
-  content.starts_with("#") and not (content.get(1) is some(next) and next.is_digit())
-}
-
 const spaces_and_marks = ascii_set(" \t#")
 
 // A mark is a # and the space after it, if there is one. A tab counts as one space.
@@ -124,13 +107,4 @@ fn Line.to_node(self, take children: List<Node>) -> Node {
     children,
     hidden_parents: @hidden_parents,
   }
-}
-
-pub fn label_of(line: Str) -> Str { unicode.trim(line.cut(':').0) }
-
-// A comment can only follow the colon, since names such as "rib #109" are common in the trade.
-pub fn value_of(line: Str) -> Str {
-  (_, rest) = line.cut(':')
-  (value, _) = (rest else "").cut('#')
-  unicode.trim(value)
 }

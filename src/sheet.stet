@@ -5,9 +5,9 @@
 //     limit rib: tomahawk: 19
 import unicode
 import ./amounts { Count, Weight, max_carcasses }
+import ./line_syntax { check_ending, is_comment, label_of, split_lines, value_of }
 import ./names { MethodKey, Name }
 import ./notation { parse_weight }
-import ./outline { check_ending, is_comment, label_of, split_lines, value_of }
 import ./problems { Problem, Problems }
 import ./tree { LargeCut, Piece }
 
