@@ -8,8 +8,8 @@
 //
 // The functions that take `problems` return none only after they've added to it, so nothing is
 // dropped without a word.
-import unicode
 import ./amounts { Kilograms, Percent, Percentage, Rate, Weight }
+import ./commented_out
 import ./names { Name }
 import ./outline { Node }
 import ./problems { Problem, Problems }
@@ -123,38 +123,13 @@ fn read_piece(node: Node, name: Name, edit problems: List<Problem>) -> Piece? {
       complain(edit problems, child, "\"{name.text}\" already has a method \"{method_name.text}\"")
     }
 
-    if child.hidden_parents.last_where(comment => has_amount(comment.value)) is some(comment) {
-      problems.push(Problem { line: comment.line, message: hidden_piece_message(child) })
-    }
-
+    if commented_out.problem_above(child) is some(problem) { problems.push(problem) }
     if read_method(child, method_name, edit problems) is some(method) { methods.push(method) }
   }
 
   if methods.size != node.children.size { return none }
 
   Piece { name, methods }
-}
-
-// Says that a comment's value looks like a cut's or a share's. It needn't be a valid one, since a
-// line may be commented out as "rib: 0 kg" or "sold out: rib: 5 kg today".
-fn has_amount(value: Str) -> Bool {
-  value.lower_ascii()
-    .split(':')
-    .any(part => starts_with_number_of(part, "kg") or starts_with_number_of(part, "%"))
-}
-
-// A float can be written in every way that an amount can. "5,5" and "1 000" count as well.
-fn starts_with_number_of(text: Str, unit: Str) -> Bool {
-  (number, some(_)) = text.cut_text(unit) else return false
-  if not number.bytes.any(byte => byte.is_digit()) { return false }
-
-  unicode.trim(number).to_float() is not none
-    or number.chars.all(char => char.is_space() or char is '0'..='9' | '.' | ',' | '+' | '-')
-}
-
-fn hidden_piece_message(method: Node) -> Text {
-  "this comment reads as a cut or a piece, but the method on line {method.line} isn't commented "
-    + "out with it"
 }
 
 fn read_method(node: Node, name: Name, edit problems: List<Problem>) -> Method? {

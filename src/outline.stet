@@ -6,17 +6,17 @@ import ./problems { Problem }
 
 pub data Node {
   line: Int,
+  indent: Size,
   label: Text,
   value: Text,
   children: List<Node>,
-  // The comments just above this line that it would be under, if their marks were taken off.
-  hidden_parents: List<Comment> = [],
+  comments_above: List<Comment>,  // These go back to the last line that has content.
 }
 
-// A comment, read as if its marks were taken off.
-pub data Comment { line: Int, indent: Size, value: Text }
+// `text` is the whole line, with its indent.
+pub data Comment { line: Int, text: Str }
 
-type Line { number: Int, indent: Size, content: Str, hidden_parents: List<Comment> }
+type Line { number: Int, indent: Size, content: Str, comments_above: List<Comment> }
 
 // Fails with the first line whose indentation or ending is unclear, since that changes what later
 // lines mean.
@@ -37,7 +37,7 @@ spec fn entries(nodes: [Node]) -> [(Int, Text, Text)] {
 
 spec fn Line.entry(self) -> (Int, Text, Text) { (@number, label_of(@content), value_of(@content)) }
 
-// Leaves out blank lines, and keeps a comment only as a hidden parent of the next line.
+// Leaves out blank lines, and keeps each comment with the next line that has content.
 fn content_lines(text: Str) -> List<Line> {
   var lines = List<Line>(), comments = List<Comment>()
   for index, line in split_lines(text) {
@@ -46,7 +46,7 @@ fn content_lines(text: Str) -> List<Line> {
     check_ending(number, content)
     if content.is_empty() { continue }
     if is_comment(content) {
-      comments.push(read_comment(number, line))
+      comments.push(Comment { line: number, text: line })
       continue
     }
 
@@ -55,21 +55,10 @@ fn content_lines(text: Str) -> List<Line> {
       fail Problem { line: number, message: "indent with plain spaces, and not with tabs" }
     }
 
-    hidden_parents = comments.filter(comment => comment.indent < indent)
-    comments.clear()
-    lines.push(Line { number, indent, content, hidden_parents })
+    lines.push(Line { number, indent, content, comments_above: replace(edit comments, []) })
   }
 
   lines
-}
-
-const spaces_and_marks = ascii_set(" \t#")
-
-// A mark is a # and the space after it, if there is one. A tab counts as one space.
-fn read_comment(number: Int, line: Str) -> Comment {
-  margin = line[..line.skip(0, spaces_and_marks)].replace("\t", " ")
-  indent = margin.replace("# ", "").replace("#", "").size
-  Comment { line: number, indent, value: value_of(line) }
 }
 
 // Reads sibling lines and all that's under them, until a line that's no deeper than their parent.
@@ -102,9 +91,10 @@ fn read_block(lines: [Line], edit at: Int, indent: Int, parent_indent: Int) -> L
 fn Line.to_node(self, take children: List<Node>) -> Node {
   Node {
     line: @number,
+    indent: @indent,
     label: label_of(@content),
     value: value_of(@content),
     children,
-    hidden_parents: @hidden_parents,
+    comments_above: @comments_above,
   }
 }

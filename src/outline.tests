@@ -7,9 +7,13 @@ test "deeper lines go under the line above, whatever the size of the indent" {
   expect parse("").is_empty()
 }
 
-test "comments, blank lines, CR LF and a byte-order mark are skipped" {
+test "comments are set aside, and blank lines, CR LF and a byte-order mark are skipped" {
+  comments_above: List<Comment> = [
+    Comment { line: 1, text: "# heading" },
+    Comment { line: 3, text: "\t# note" },
+  ]
   expect parse("\u{feff}# heading\r\n\t\r\n\t# note\r\nrib #109 : 5 kg  # see: below\r\n")
-    == [Node { line: 4, label: "rib #109", value: "5 kg", children: [] }]
+    == [Node { line: 4, indent: 0, label: "rib #109", value: "5 kg", children: [], comments_above }]
 }
 
 test "indentation that could mean two things is refused" {
