@@ -43,79 +43,6 @@ test "a comment can't swallow the cuts after a lone carriage return" with scenar
     == CommandResult { exit_code: 1, stderr: "spec:3: end each line with LF or CR LF\n" }
 }
 
-test "a comment can't hand one cut's methods to the cut above" with scenarios {
-  first_line = each("# round: 36.5 kg", "#A1 round: 36.5 kg")
-  spec_text = example_spec.replace("round: 36.5 kg", first_line)
-  command = each("check spec", "plan spec prices")
-  expect cutplan(command, spec_text, example_prices) == CommandResult {
-    exit_code: 1,
-    stderr: "spec:27: this comment reads as a cut or a piece, but the method on line 28 isn't "
-      + "commented out with it\n",
-  }
-}
-
-const shank_prices = "product,price\nmince,5\nribeye,30\n"
-
-// These lines stand between the shank's two methods, from line 4 on.
-fn plan_with_comment(lines: Str) -> CommandResult {
-  spec_text = "shank: 10 kg\n  method mince: labor 0\n    mince: 100%\n{lines}\n"
-    + "  method steaks: labor 0\n    ribeye: 100%\n"
-  cutplan("plan spec prices", spec_text, shank_prices)
-}
-
-const refusal_of_line_4 = CommandResult {
-  exit_code: 1,
-  stderr: "spec:4: this comment reads as a cut or a piece, but the method on line 5 isn't "
-    + "commented out with it\n",
-}
-
-test "a commented-out cut or piece is refused, however its amount is written" with scenarios {
-  line = each("# rib: 5\tkg", "# rib: 5e0 kg", "# rib: 5\u{a0}kg", "# eye: 20\t%")
-  expect plan_with_comment(line) == refusal_of_line_4
-}
-
-const shank_as_steaks = CommandResult {
-  stdout: """
-    CUTTING INSTRUCTIONS      kg  per kg   value  margin
-
-    shank                 10.000          300.00
-      method steaks                               250.00 over mince
-        ribeye            10.000   30.00  300.00
-        labor                               0.00
-
-    PRODUCTS              10.000          300.00
-      ribeye              10.000   30.00  300.00
-
-    WASTE                  0.000
-    LABOR                                   0.00
-    TOTAL                 10.000          300.00
-
-    """,
-}
-
-test "a method can be commented out with a mark and a tab" with scenarios {
-  expect plan_with_comment("#\t  method shin: labor 0\n#\t    shin: 100%") == shank_as_steaks
-  expect plan_with_comment("#\trib: 5 kg") == refusal_of_line_4
-}
-
-test "a note with a unit but no number is accepted" with scenarios {
-  expect plan_with_comment(each("# units: kg", "# shares: % of the chilled weight"))
-    == shank_as_steaks
-  expect plan_with_comment("# rib: 5,5 kg") == refusal_of_line_4
-
-  spec_text = """
-    shank: 10 kg
-    # units: kg
-      method mince: labor 0
-        mince: 100%
-    #\t  method shin: labor 0
-    #\t    shin: 100%
-      method steaks: labor 0
-        ribeye: 100%
-    """
-  expect cutplan("plan spec prices", spec_text, shank_prices) == shank_as_steaks
-}
-
 test "a file that can't be read, or a wrong command line, exits with 2" with scenarios {
   expect cutplan("check x")
     == CommandResult { exit_code: 2, stderr: "cutplan: \"x\": no such file or folder\n" }

@@ -3,8 +3,12 @@ import ./complaints { complaints }
 import ./samples { Recipe, tidy }
 
 // A specification whose only method has these lines under it, from line 3 on.
-fn with_shares(lines: [Str]) -> Text {
+pub fn with_shares(lines: [Str]) -> Text {
   "loin: 10 kg\n  method a: labor 0\n" + lines.map(line => "    {line}\n").join("")
+}
+
+pub fn is_read_as_amount(text: Str) -> Bool {
+  parse_weight(text) is not none or parse_percent(text) is not none
 }
 
 test "pieces and methods nest" {
@@ -73,99 +77,6 @@ test "two methods for one piece can't share a name" {
     == [`4: "loin" already has a method "A"`]
 }
 
-// A cut with two methods, and a comment on line 4, between them.
-fn between_methods(comment: Str) -> Text {
-  with_shares(["a: 100%"]) + "{comment}\n  method b: labor 0\n    b: 100%"
-}
-
-test "a comment that could be the next method's cut is refused, even if it's been reworded" {
-  comment = each("#rib: 5KG", "# rib: 0 kg", "# rib: 5,5 kg today", "# sold out: rib: 5 kg")
-  expect complaints(parse, between_methods(comment)) == [
-    "4: this comment reads as a cut or a piece, but the method on line 5 isn't commented out with it",
-  ]
-}
-
-// Every text of up to `size` of these characters.
-fn all_texts(alphabet: Str, size: Int) -> List<Text> {
-  if size == 0 { return [""] }
-
-  shorter = all_texts(alphabet, size - 1)
-  [""] + shorter.flat_map(text => alphabet.char_list().map(char => "{text}{char}"))
-}
-
-// The readers of a cut and a share say what an amount is, so this follows any change to them.
-test "any amount that a cut or a share may have counts as one in a comment" {
-  unit = each("kg", "KG", "%")
-  amounts = all_texts("05.,eE+-_ \t", 4)
-    .map(number => number + unit)
-    .filter(amount => parse_weight(amount) is not none or parse_percent(amount) is not none)
-  expect amounts.size > 100
-  expect amounts.filter(amount => complaints(parse, between_methods("# rib: {amount}")).is_empty())
-    == []
-}
-
-test "a space that looks like any other doesn't hide an amount" {
-  space = each("\t", "\u{a0}", "\u{2007}", "\u{2009}", "\u{202f}", "\u{3000}")
-  comment = each("rib: 5 kg", "eye: 20 %", "rib: 1 000,5 kg", "rib: 5e0 kg", "gone: rib: 5 kg")
-  expect complaints(parse, between_methods("# " + comment.replace(" ", space))).size == 1
-}
-
-test "punctuation and spaces before a unit are an amount only with a digit among them" {
-  unit = each("kg", "%")
-  for text in all_texts("5.,+- \t\u{a0}", 3) {
-    expect complaints(parse, between_methods("# since 2027: {text}{unit} of 5")).size
-      == Int(text.has('5'))
-  }
-
-  word = each("e", "inf", "NaN", "in")
-  expect complaints(parse, between_methods("# units: {word} {unit}")).is_empty()
-}
-
-test "a tab anywhere in a comment's margin counts as one space" {
-  for margin in all_texts("# \t", 6).filter(text => text.has('#')) {
-    spaced = margin.replace("\t", " ")
-    expect complaints(parse, between_methods("{margin}rib: 5 kg"))
-      == complaints(parse, between_methods("{spaced}rib: 5 kg"))
-  }
-}
-
-test "a product isn't divided by the methods of a piece that's commented out" {
-  lines: List<Str> = ["a: 100%", "# b: 26%", "", "  # why", "  method c: labor 0", "    d: 100%"]
-  expect complaints(parse, with_shares(lines)) == [
-    "4: this comment reads as a cut or a piece, but the method on line 7 isn't commented out with it",
-  ]
-}
-
-test "other comments may stand above a method" {
-  comment = each(
-    "# new in 2027",
-    "# checked: 2027-01-07",
-    "# method c: labor 0.20/kg # was: 5%",
-    "  # usual weight: 5 kg",
-    "#    waste: 5%",
-  )
-  expect complaints(parse, between_methods(comment)).is_empty()
-}
-
-// These are the limits that README.md gives.
-test "a hidden first line that isn't caught leaves its methods to the line above" {
-  hidden = each(
-    "# rib",
-    "# rib 5 kg",
-    "# rib: about 5 kg",
-    "# rib: 12 lb",
-    "# rib: gone # was: 5 kg",
-    "  # rib: 5 kg",
-    "#   rib: 5 kg",
-    "# rib: 5 kg\n    c: 0%",
-  )
-  expect parse(between_methods(hidden))[0].piece.methods.map(method => method.name.text)
-    == ["a", "b"]
-
-  cuts = parse(with_shares(["a: 100%", "# b", "  method c: labor 0", "    d: 100%"]))
-  expect cuts[0].piece.methods[0].shares[0].output is :piece(a) and a.methods[0].name.text == "c"
-}
-
 test "a weight is a positive number of whole grams" {
   expect parse_weight("0.001kg") == 0.001
   expect parse_weight(each("", "12", "12 lb", "0 kg", "-1 kg", "1.0005 kg", "1e30 kg")) is none
@@ -230,7 +141,7 @@ test "every cut, method and share is read as it was written" (seed: u64) {
 const line_breaks: List<Text> = ["\r", "\u{b}", "\u{c}", "\u{85}", "\u{2028}", "\u{2029}"]
 
 // How deep each line is, as a person would see it. This doesn't use the outline reader.
-fn visible_depths(text: Str) -> List<Int> {
+pub fn visible_depths(text: Str) -> List<Int> {
   var plain = text.replace("\u{a0}", " ")
   for line_break in line_breaks { plain = plain.replace(line_break, "\n") }
 
@@ -305,56 +216,5 @@ test "after a slip, a specification is refused, or has each line at its depth" (
     }
 
     expect read_depths(cuts) == visible_depths(text)
-  }
-}
-
-// The lines of a drawn specification, without its comments and blank lines.
-fn drawn_lines(edit rng: random.Rng) -> List<Text> {
-  drawn = samples.random_cuts(edit rng, :round)
-  text = samples.written(edit rng, drawn).text
-  text.lines().filter(line => not visible_depths(line).is_empty()).map(line => "{line}\n")
-}
-
-fn is_method_line(line: Str) -> Bool { line.trim().lower_ascii().starts_with("method ") }
-
-// Comments out the lines from `start` up to `end`, in one of the ways that people and editors do.
-fn commented_out(edit rng: random.Rng, lines: [Text], start: Int, end: Int) -> Text {
-  mark = samples.pick(edit rng, ["#", "# ", "## ", "# # ", "#\t", "#\t#\t"])
-  column = rng.below(9)
-  hidden = lines[start..end].map(line => {
-    at = min(column, line.skip(0, " "))
-    "{line[..at]}{mark}{line[at..]}"
-  })
-
-  lines[..start].join("") + hidden.join("") + lines[end..].join("")
-}
-
-// If it were accepted, the method would be offered for some other piece.
-test "a method is refused if its piece is commented out" (seed: u64) {
-  var rng = random.new(seed)
-  lines = drawn_lines(edit rng)
-  depths = visible_depths(lines.join(""))
-  for at, line in lines {
-    if not is_method_line(line) { continue }
-
-    piece_at =
-      depths[..at].find_last_where(depth => depth < depths[at]) else panic("it has a piece")
-    expect not complaints(parse, commented_out(edit rng, lines, piece_at, at)).is_empty()
-  }
-}
-
-test "a whole cut or method can be commented out, which is the same as deleting it" (seed: u64) {
-  var rng = random.new(seed)
-  lines = drawn_lines(edit rng)
-  depths = visible_depths(lines.join(""))
-  for at, line in lines {
-    if depths[at] > 0 and not is_method_line(line) { continue }
-
-    size = depths[at + 1..].find_where(depth => depth <= depths[at]) else lines.size - at - 1
-    end = at + 1 + size
-    blanked = lines[..at].join("") + "\n".repeat(end - at) + lines[end..].join("")
-    commented = commented_out(edit rng, lines, at, end)
-    expect complaints(parse, commented) == complaints(parse, blanked)
-    if complaints(parse, blanked).is_empty() { expect parse(commented) == parse(blanked) }
   }
 }
