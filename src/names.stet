@@ -9,11 +9,29 @@ pub fn Name.new(typed: Str) -> Name {
   Name { text, key: key_of(text) }
 }
 
-// Only the space after a first word "trim" or "waste" is kept, since "trimloin" is a product.
+// As a name's first word, either of these says that it isn't an ordinary product.
+type Kind = trim | waste
+
+// A key keeps only the space after a kind, since "trim loin" is trimmings and "trimloin" isn't.
 fn key_of(text: Str) -> Text {
   (first, some(rest)) = text.cut(' ') else return fold(text)
-  kind = fold(first)
-  if kind is "trim" | "waste" { "{kind} {fold(rest)}" } else { fold(text) }
+  kind = Kind.from_name(fold(first)) else return fold(text)
+  "{kind.name} {fold(rest)}"
+}
+
+// This reads the key and not the text, so that names that match are of one kind. "was te" has the
+// key of "waste", though its first word is "was".
+fn Name.kind(self) -> Kind? { Kind.from_name(@key.cut(' ').0) }
+
+pub fn Name.is_waste(self) -> Bool { @kind() == :waste }
+
+pub fn Name.is_trim(self) -> Bool { @kind() == :trim }
+
+pub fn Name.is_ungraded_trim(self) -> Bool { @key == Kind.trim.name }
+
+// No respelling turns waste or trimmings into a product.
+claim every a: Name, b: Name {
+  if a.key == b.key { a.is_waste() == b.is_waste() and a.is_trim() == b.is_trim() }
 }
 
 fn fold(text: Str) -> Text { with_one_i(unicode.name_key(text.replace(" ", ""))) }
@@ -37,23 +55,6 @@ fn with_one_i(take folded: Text) -> Text {
 // Names are sorted as they're spelled, so "strip steak" comes before "striploin".
 pub fn Name.sort_key(self) -> Text { unicode.name_key(@text) }
 
-// Returns the rest of the name if its first word is `keyword`, which has to be in lower case.
-pub fn Name.after(self, keyword: Str) -> Name? {
-  (first, rest) = @text.cut(' ')
-  if first.lower_ascii() == keyword { Name(rest else "") } else { none }
-}
-
-pub fn Name.is_waste(self) -> Bool { @key.cut(' ').0 == "waste" }
-
-pub fn Name.is_trim(self) -> Bool { @key.cut(' ').0 == "trim" }
-
-pub fn Name.is_ungraded_trim(self) -> Bool { @key == "trim" }
-
-// Names that match are of one kind, so no respelling turns waste or trimmings into a product.
-claim every a: Name, b: Name {
-  if a.key == b.key { a.is_waste() == b.is_waste() and a.is_trim() == b.is_trim() }
-}
-
 pub fn Name.is_empty(self) -> Bool { @text.is_empty() }
 
 // Stands for the methods of one name, under every piece or large cut of one name.
@@ -67,6 +68,4 @@ expect Name(" Flat \t Iron ").text == "Flat Iron"
 expect Name("ENTRECÔTE  steak").key == Name("entreco\u{302}te\u{a0}steak").key
 expect Name("trim waste bone").key == Name("trim wastebone").key
 expect Name("was te").is_waste() and not Name("was te bone").is_waste()
-expect Name("Lot rib").after("lot") == Name("rib")
-expect Name("lotus cut").after("lot") is none
 expect Name("Trim 80CL").is_trim() and not Name("trimmed loin").is_trim()

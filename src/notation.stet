@@ -10,6 +10,7 @@
 // dropped without a word.
 import ./amounts { Kilograms, Percent, Percentage, Rate, Weight }
 import ./commented_out
+import ./keywords { keyword_of, name_after_keyword }
 import ./names { Name }
 import ./outline { Node }
 import ./problems { Problem, Problems }
@@ -83,7 +84,7 @@ fn read_large_cut(node: Node, edit problems: List<Problem>) -> LargeCut? {
   claim if result is some(cut) { is_cut_of(cut, node) }
 
   name = Name(node.label)
-  if name.is_empty() or name.after("method") is not none {
+  if name.is_empty() or keyword_of(node.label) == :method {
     complain(edit problems, node, `expected a large cut, as in "loin: 12.5 kg"`)
     return none
   }
@@ -113,8 +114,7 @@ fn read_piece(node: Node, name: Name, edit problems: List<Problem>) -> Piece? {
       every i in 0..at { is_method_of(methods[i], node.children[i]) }
     }
 
-    method_name = Name(child.label).after("method") else Name("")
-    if method_name.is_empty() {
+    method_name = parse_method_name(child.label) else {
       complain(edit problems, child, `expected a method, as in "method steaks: labor 4.50"`)
       continue
     }
@@ -155,7 +155,7 @@ fn read_method(node: Node, name: Name, edit problems: List<Problem>) -> Method? 
       every i in 0..at { is_share_of(shares[i], node.children[i]) }
     }
 
-    if Name(child.label).after("method") is not none {
+    if keyword_of(child.label) == :method {
       complain(edit problems, child, "a method goes under the piece that it divides")
       continue
     }
@@ -213,6 +213,13 @@ fn read_output(node: Node, edit problems: List<Problem>) -> Output? {
   }
 
   none
+}
+
+fn parse_method_name(label: Str) -> Name? {
+  if keyword_of(label) != :method { return none }
+
+  name = name_after_keyword(label)
+  if name.is_empty() { none } else { name }
 }
 
 pub fn parse_weight(text: Str) -> Weight? {

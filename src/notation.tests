@@ -60,7 +60,7 @@ test "a line in the wrong place, or with a part missing, is refused" {
     == [`1: expected a large cut, as in "loin: 12.5 kg"`]
   expect complaints(parse, ": 1 kg\n method a: labor 0\n  b: 100%")
     == [`1: expected a large cut, as in "loin: 12.5 kg"`]
-  expect complaints(parse, "loin: 1 kg\n  steak: 100%")
+  expect complaints(parse, "loin: 1 kg\n  {each("steak: 100%", "method: labor 0")}")
     == [`2: expected a method, as in "method steaks: labor 4.50"`]
   expect complaints(parse, with_shares(["method b: labor 0"]))
     == ["3: a method goes under the piece that it divides"]

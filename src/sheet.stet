@@ -5,6 +5,7 @@
 //     limit rib: tomahawk: 19
 import unicode
 import ./amounts { Count, Weight, max_carcasses }
+import ./keywords { keyword_of, name_after_keyword }
 import ./line_syntax { check_ending, is_comment, label_of, split_lines, value_of }
 import ./names { MethodKey, Name }
 import ./notation { parse_weight }
@@ -88,8 +89,9 @@ fn Reader.read_line(edit self, line: Int, content: Str) {
       and @sheet.entry_count() == (old @sheet).entry_count() + Int(is_entry(content))
   }
 
-  label = Name(label_of(content))
-  if label.after("lot") is not none { @has_lot_line = true }
+  label = label_of(content)
+  keyword = keyword_of(label)
+  if keyword == :lot { @has_lot_line = true }
 
   check_ending(line, content) catch problem {
     @problems.push(problem)
@@ -98,12 +100,12 @@ fn Reader.read_line(edit self, line: Int, content: Str) {
 
   if not is_entry(content) { return }
 
-  if label.after("lot") is some(cut) {
-    @read_lot(line, cut, value_of(content))
-  } else if label.after("limit") is some(piece) {
+  if keyword == :lot {
+    @read_lot(line, name_after_keyword(label), value_of(content))
+  } else if keyword == :limit {
     // A method's name may have a # in it, so a comment can only follow the second colon.
     rest = content.cut(':').1 else ""
-    @read_limit(line, piece, Name(label_of(rest)), value_of(rest))
+    @read_limit(line, name_after_keyword(label), Name(label_of(rest)), value_of(rest))
   } else {
     @complain(line, `expected a line like "lot side: 120" or "limit rib: tomahawk: 19"`)
   }

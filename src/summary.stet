@@ -15,15 +15,15 @@ pub type Section {
 pub fn summarize(totals: Totals) -> Summary {
   // Each pool is listed once, under the right heading.
   claim is_permutation(result.products.pools + result.trim.pools, totals.pools.values())
-  claim every pool in result.products.pools { not pool.is_trim() }
-  claim every pool in result.trim.pools { pool.is_trim() }
+  claim every pool in result.products.pools { not pool.name.is_trim() }
+  claim every pool in result.trim.pools { pool.name.is_trim() }
 
   claim result.total_grams == totals.all_grams()
   claim result.total_value.exact() == totals.net_value()
 
   pools = totals.pools.values().sorted_by(pool => pool.name.sort_key())
-  products = Section(pools.filter(pool => not pool.is_trim()))
-  trim = Section(pools.filter(pool => pool.is_trim()))
+  products = Section(pools.filter(pool => not pool.name.is_trim()))
+  trim = Section(pools.filter(pool => pool.name.is_trim()))
   total_grams = products.grams + trim.grams + totals.waste_grams
   total_value = products.value.plus(trim.value).minus(totals.labor)
   Summary { products, trim, total_grams, total_value }

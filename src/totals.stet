@@ -136,5 +136,3 @@ fn Totals.add_portion(edit self, portion: Portion, count: Count) {
     :divide(decision) => @add(decision, count)
   }
 }
-
-pub fn Pool.is_trim(self) -> Bool { @name.is_trim() }
