@@ -6,7 +6,7 @@ import ./batches { Batch, plan_run }
 import ./day { lists_unpriced, plan_day }
 import ./notation
 import ./prices { Prices }
-import ./problems { Problem }
+import ./problems { Problem, Problems }
 import ./readings { Precision }
 import ./report
 import ./sheet { Sheet }
@@ -42,7 +42,7 @@ table Exit    | code: u8 {
   closed_pipe | 141
 }
 
-// The run can't go on, and any message about it has been printed.
+// The command can't go on, and any message about it has been printed.
 type Stopped { exit: Exit }
 
 fn read_text(file: cli.File) -> Text {
@@ -50,6 +50,23 @@ fn read_text(file: cli.File) -> Text {
     Log.line("cutplan: {e}")
     fail Stopped { exit: :unreadable }
   }
+}
+
+// Stops the command if the file has mistakes, once they're all printed.
+fn read_file<T: Owned>(file: cli.File, parse: fn(Str) -> T fails Problems) -> T {
+  text = read_text(file)
+  parse(text) catch problems {
+    for problem in problems.list { Log.line(located(file, problem)) }
+    fail Stopped { exit: :bad_input }
+  }
+}
+
+fn read_cuts(file: cli.File) -> List<LargeCut> { read_file(file, notation.parse) }
+
+fn read_prices(file: cli.File) -> Prices { read_file(file, prices.parse) }
+
+fn read_sheet(file: cli.File, cuts: [LargeCut]) -> Sheet {
+  read_file(file, text => sheet.parse(text, cuts))
 }
 
 fn write_output(text: Str) {
@@ -60,10 +77,6 @@ fn write_output(text: Str) {
   }
 }
 
-fn print_problems(file: cli.File, problems: [Problem]) {
-  for problem in problems { Log.line(located(file, problem)) }
-}
-
 fn located(file: cli.File, problem: Problem) -> LogLine {
   system.unquoted_line("{file.text()}:{problem.line}: {problem.message}")
 }
@@ -72,45 +85,21 @@ fn no_price(product: Product) -> Problem {
   Problem { line: product.line, message: "no price for \"{product.name.text}\"" }
 }
 
-fn read_cuts(file: cli.File) -> List<LargeCut> {
-  text = read_text(file)
-  notation.parse(text) catch problems {
-    print_problems(file, problems.list)
-    fail Stopped { exit: :bad_input }
-  }
-}
-
-fn read_prices(file: cli.File) -> Prices {
-  text = read_text(file)
-  prices.parse(text) catch problems {
-    print_problems(file, problems.list)
-    fail Stopped { exit: :bad_input }
-  }
-}
-
-fn read_sheet(file: cli.File, cuts: [LargeCut]) -> Sheet {
-  text = read_text(file)
-  sheet.parse(text, cuts) catch problems {
-    print_problems(file, problems.list)
-    fail Stopped { exit: :bad_input }
-  }
-}
-
 fn print_plan(spec_file: cli.File, prices_file: cli.File, precision: Precision) -> Exit {
   // Each missing price is printed once, and before the plan, which may not get written.
   claim print_unpriced.calls.size <= 1
   claim before write_output(_) {
     any read_cuts(_) returned cuts {
       any read_prices(_) returned price_list {
-        any print_unpriced(_, listed) returned _ { lists_unpriced(listed, cuts, price_list) }
+        any print_unpriced(_, unpriced) returned _ { lists_unpriced(unpriced, cuts, price_list) }
       }
     }
   }
 
-  // The run is done only if there are none.
+  // The command is done only if there are none.
   claim if succeeds {
-    write_output returned _ and any print_unpriced(_, listed) returned _ {
-      result == if listed.is_empty() { Exit.done } else { Exit.unpriced }
+    write_output returned _ and any print_unpriced(_, unpriced) returned _ {
+      result == if unpriced.is_empty() { Exit.done } else { Exit.unpriced }
     }
   }
 
@@ -130,30 +119,30 @@ fn print_run(
 
   // The missing prices are printed once, and before the run that was planned from the three files.
   claim print_unpriced.calls.size <= 1
-  claim before plan_run(lots, spec_cuts, listed) {
-    (any read_cuts(_) returned given { given == spec_cuts })
-      and (any read_prices(_) returned given { identical(given, listed) })
-      and any read_sheet(_, _) returned given { identical(given, lots) }
+  claim before plan_run(given_sheet, given_cuts, given_prices) {
+    (any read_cuts(_) returned cuts { cuts == given_cuts })
+      and (any read_prices(_) returned price_list { identical(price_list, given_prices) })
+      and any read_sheet(_, _) returned day_sheet { identical(day_sheet, given_sheet) }
   }
 
   claim before write_output(_) {
-    any plan_run(_, _, _) returned planned {
-      any print_unpriced(_, listed) returned _ { listed == planned.unpriced }
+    any plan_run(_, _, _) returned day_run {
+      any print_unpriced(_, unpriced) returned _ { unpriced == day_run.unpriced }
     }
   }
 
   claim if succeeds {
     write_output returned _
-      and any plan_run(_, _, _) returned planned { result == exit_after(planned.batches) }
+      and any plan_run(_, _, _) returned day_run { result == exit_after(day_run.batches) }
   }
 
   cuts = read_cuts(spec_file)
   price_list = read_prices(prices_file)
   day_sheet = read_sheet(sheet_file, cuts)
-  today = plan_run(day_sheet, cuts, price_list)
-  print_unpriced(spec_file, today.unpriced)
-  write_output(report.render_run(today, day_sheet, cuts, precision))
-  exit_after(today.batches)
+  day_run = plan_run(day_sheet, cuts, price_list)
+  print_unpriced(spec_file, day_run.unpriced)
+  write_output(report.render_run(day_run, day_sheet, cuts, precision))
+  exit_after(day_run.batches)
 }
 
 // A missing price only counts here if it held up a carcass.
@@ -175,7 +164,7 @@ fn print_unpriced(file: cli.File, products: [Product]) {
   for product in products { Log.line(located(file, no_price(product))) }
 }
 
-fn run(command: Command) -> Exit {
+fn dispatch(command: Command) -> Exit {
   // A command only gets to its own exit code if all of its output was written. A print that's
   // lost doesn't fail, so there are none.
   claim succeeds == (io.write_stdout returned _)
@@ -200,6 +189,6 @@ fn main() -> u8 {
   claim (result == 4) == (print_run returned :no_method)
 
   command = cli.read<Command>("cutplan") catch e { return cli.report(e) }
-  exit = run(command) catch stopped { stopped.exit }
+  exit = dispatch(command) catch stopped { stopped.exit }
   exit.code
 }
