@@ -2,7 +2,7 @@
 // batch at a time, and the work doesn't grow with the number of carcasses.
 import ./amounts { Count }
 import ./closing { Remaining, has_open_method, is_open_part, open_part }
-import ./day { list_unpriced, lists_unpriced }
+import ./missing_prices { names_each_missing_price, unpriced_products }
 import ./names { MethodKey }
 import ./plan { Decision, Portion, sells_at }
 import ./planner { Outcome, is_outcome_of, plan_cut }
@@ -34,11 +34,11 @@ pub fn plan_run(sheet: Sheet, cuts: [LargeCut], prices: Prices) -> Run {
   claim are_planned_in_turn(result.batches, sheet, cuts, prices)
 
   claim are_totals_of(result.totals, result.batches, prices)
-  claim lists_unpriced(result.unpriced, named_cuts(sheet, cuts), prices)
+  claim names_each_missing_price(result.unpriced, named_cuts(sheet, cuts), prices)
 
   (batches, remaining) = plan_batches(sheet, cuts, prices)
   totals = add_up(batches, prices)
-  Run { batches, remaining, totals, unpriced: list_unpriced(named_cuts(sheet, cuts), prices) }
+  Run { batches, remaining, totals, unpriced: unpriced_products(named_cuts(sheet, cuts), prices) }
 }
 
 spec fn carcasses_of(batches: [Batch], lot: Int) -> Int {

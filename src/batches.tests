@@ -43,7 +43,7 @@ fn batches_of(sheet_text: Str) -> List<Text> {
   run_of(sheet_text).batches.map(batch => {
     how: Text = match batch.outcome {
       :planned(decision) => decision.method().method.text
-      :unpriced(_) => "unpriced"
+      :unpriced => "unpriced"
       :no_method_left => "no method"
     }
 

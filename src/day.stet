@@ -1,6 +1,7 @@
 // Plans all of the day's large cuts, adds up the plans, and finds the prices that are missing.
+import ./missing_prices { names_each_missing_price, unpriced_products }
 import ./plan { Decision, sells_at }
-import ./planner { Outcome, is_outcome_of, lacks_price }
+import ./planner { Outcome, is_outcome_of }
 import ./prices { Prices }
 import ./totals { Totals, discarded_grams, labor_cost, sold_grams }
 import ./tree { LargeCut, Product }
@@ -14,11 +15,11 @@ pub fn plan_day(cuts: [LargeCut], prices: Prices) -> Day {
     result.results[i].cut == cuts[i] and is_outcome_of(result.results[i].outcome, cuts[i], prices)
   }
 
-  claim lists_unpriced(result.unpriced, cuts, prices)
+  claim names_each_missing_price(result.unpriced, cuts, prices)
   claim are_totals_of(result.totals, result.results, prices)
 
   results = cuts.map(cut => CutResult { cut, outcome: planner.plan_cut(cut, prices) })
-  unpriced = first_of_each_name(results.flat_map(each => each.outcome.unpriced_products()))
+  unpriced = unpriced_products(cuts, prices)
   totals = add_up(results, prices)
   Day { results, totals, unpriced }
 }
@@ -54,42 +55,4 @@ fn add_up(results: [CutResult], prices: Prices) -> Totals {
   }
 
   totals
-}
-
-// Says that `listed` names each product that any cut may yield and that has no price, once, and
-// names nothing else.
-pub spec fn lists_unpriced(listed: [Product], cuts: [LargeCut], prices: Prices) -> Bool {
-  (every product in listed {
-    any cut in cuts { lacks_price(cut.piece, product, prices) }
-  })
-    and every cut in cuts {
-      every product: Product {
-        if lacks_price(cut.piece, product, prices) { times_named(listed, product.name.key) == 1 }
-      }
-    }
-}
-
-spec fn times_named(products: [Product], key: Text) -> Int {
-  products.count(product => product.name.key == key)
-}
-
-pub fn list_unpriced(cuts: [LargeCut], prices: Prices) -> List<Product> {
-  claim lists_unpriced(result, cuts, prices)
-
-  first_of_each_name(cuts.flat_map(cut => planner.find_unpriced(cut.piece, prices)))
-}
-
-fn first_of_each_name(products: [Product]) -> List<Product> {
-  claim every product in result { products.has(product) }
-  claim every product in products { times_named(result, product.name.key) == 1 }
-
-  var firsts = List<Product>(), seen = Set<Text>()
-  for at, product in products {
-    invariant every key: Text { times_named(firsts, key) == Int(seen.has(key)) }
-    invariant every earlier in products[..at] { seen.has(earlier.name.key) }
-
-    if seen.add(product.name.key) { firsts.push(product) }
-  }
-
-  firsts
 }

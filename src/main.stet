@@ -3,7 +3,8 @@ import cli
 import io
 import system
 import ./batches { Batch, plan_run }
-import ./day { lists_unpriced, plan_day }
+import ./day { plan_day }
+import ./missing_prices { names_each_missing_price }
 import ./notation
 import ./prices { Prices }
 import ./problems { Problem, Problems }
@@ -91,7 +92,9 @@ fn print_plan(spec_file: cli.File, prices_file: cli.File, precision: Precision) 
   claim before write_output(_) {
     any read_cuts(_) returned cuts {
       any read_prices(_) returned price_list {
-        any print_unpriced(_, unpriced) returned _ { lists_unpriced(unpriced, cuts, price_list) }
+        any print_unpriced(_, unpriced) returned _ {
+          names_each_missing_price(unpriced, cuts, price_list)
+        }
       }
     }
   }
@@ -148,10 +151,10 @@ fn print_run(
 // A missing price only counts here if it held up a carcass.
 fn exit_after(batches: [Batch]) -> Exit {
   claim (result == :done) == every batch in batches { batch.outcome is :planned(_) }
-  claim (result == :unpriced) == any batch in batches { batch.outcome is :unpriced(_) }
+  claim (result == :unpriced) == any batch in batches { batch.outcome is :unpriced }
   claim result is :done | :unpriced | :no_method
 
-  if batches.any(batch => batch.outcome is :unpriced(_)) { return :unpriced }
+  if batches.any(batch => batch.outcome is :unpriced) { return :unpriced }
   if batches.any(batch => batch.outcome is :no_method_left) { :no_method } else { :done }
 }
 

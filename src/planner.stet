@@ -1,23 +1,19 @@
 // Plans a large cut: weighs out and prices every method in its tree, from the bottom up.
 import ./amounts { Kilograms, Percent, Weight }
+import ./missing_prices { find_unpriced, lacks_price }
 import ./plan { Costing, Decision, Fate, Portion, portion_sells_at, sells_at }
 import ./prices { Prices }
 import ./tree { LargeCut, Method, Output, Piece, Product, Share }
 
 // A cut can only have no method left once limits have closed them all.
-pub type Outcome = planned(Decision) | unpriced(List<Product>) | no_method_left
-
-pub fn Outcome.unpriced_products(self) -> List<Product> {
-  if self is :unpriced(products) { products } else { [] }
-}
+pub type Outcome = planned(Decision) | unpriced | no_method_left
 
 // A method with an unpriced product could be the best one. So if there's any, nothing is chosen.
 pub fn plan_cut(cut: LargeCut, prices: Prices) -> Outcome {
   claim is_outcome_of(result, cut, prices)
   claim if result is :planned(decision) { sells_at(decision, prices) }
 
-  missing = find_unpriced(cut.piece, prices)
-  if not missing.is_empty() { return :unpriced(missing) }
+  if not find_unpriced(cut.piece, prices).is_empty() { return :unpriced }
 
   :planned(decide(cut.piece, cut.weight, prices))
 }
@@ -27,25 +23,8 @@ pub spec fn is_outcome_of(outcome: Outcome, cut: LargeCut, prices: Prices) -> Bo
     :planned(decision) => decision.weight == cut.weight
       and follows(decision, cut.piece, prices)
       and every product: Product { not lacks_price(cut.piece, product, prices) }
-    :unpriced(missing) => missing.size > 0 and every product: Product {
-      missing.has(product) == lacks_price(cut.piece, product, prices)
-    }
+    :unpriced => any product: Product { lacks_price(cut.piece, product, prices) }
     :no_method_left => false
-  }
-}
-
-// Says that `product` comes of some method, at any depth, and isn't in the price list.
-pub spec fn lacks_price(piece: Piece, product: Product, prices: Prices) -> Bool {
-  any method in piece.methods {
-    any share in method.shares { share_lacks_price(share, product, prices) }
-  }
-}
-
-spec fn share_lacks_price(share: Share, product: Product, prices: Prices) -> Bool {
-  match share.output {
-    :product(made) => made == product and not prices.has(product.name.key)
-    :waste(_) => false
-    :piece(inner) => lacks_price(inner, product, prices)
   }
 }
 
@@ -84,24 +63,6 @@ spec fn disposes_of(portion: Portion, output: Output, prices: Prices) -> Bool {
 // A Percent's units are millionths of the whole.
 spec fn is_within_a_gram(part: Weight, percent: Percent, whole: Weight) -> Bool {
   -1_000_000 < 1_000_000 * part.units - whole.units * percent.units < 1_000_000
-}
-
-pub fn find_unpriced(piece: Piece, prices: Prices) -> List<Product> {
-  claim every product: Product { result.has(product) == lacks_price(piece, product, prices) }
-
-  piece.methods.flat_map(method => method.shares.flat_map(share => unpriced_in(share, prices)))
-}
-
-fn unpriced_in(share: Share, prices: Prices) -> List<Product> {
-  claim every product: Product {
-    result.has(product) == share_lacks_price(share, product, prices)
-  }
-
-  match share.output {
-    :product(product) => if prices.has(product.name.key) { [] } else { [product] }
-    :waste(_) => []
-    :piece(inner) => find_unpriced(inner, prices)
-  }
 }
 
 fn decide(piece: Piece, weight: Weight, prices: Prices) -> Decision {

@@ -74,7 +74,11 @@ test "the largest weight is split without overflow" {
 }
 
 test "an unpriced product stops the choice, even in a method that looks hopeless" {
-  :unpriced(missing) = outcome(side("2"), "roast,1000\nloin,12\nsteak,") else panic("it's planned")
+  cut = notation.parse(side("2"))[0]
+  listed = price_list.parse("product,price\nroast,1000\nloin,12\nsteak,")
+  expect plan_cut(cut, listed) is :unpriced
+
+  missing = find_unpriced(cut.piece, listed)
   expect missing.map(product => "{product.line} {product.name.text}") == ["9 steak", "10 trim A"]
 }
 

@@ -131,7 +131,7 @@ fn add_outcome(
   match outcome {
     :planned(decision) =>
       add_decision(edit rows, decision, Reading(decision.weight.units, precision), depth: 0)
-    :unpriced(_) => rows.push(unplanned_row(name, weight, precision, "a price is missing"))
+    :unpriced => rows.push(unplanned_row(name, weight, precision, "a price is missing"))
     :no_method_left => rows.push(unplanned_row(name, weight, precision, "no method is left"))
   }
 }
