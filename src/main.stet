@@ -2,14 +2,15 @@
 import cli
 import io
 import system
-import ./batches { Batch, plan_run }
-import ./day { plan_day }
+import ./day_run { plan_run }
+import ./each_cut { plan_each_cut }
 import ./missing_prices { names_each_missing_price }
 import ./notation
 import ./prices { Prices }
 import ./problems { Problem, Problems }
 import ./readings { Precision }
 import ./report
+import ./schedule { Batch }
 import ./sheet { Sheet }
 import ./tree { LargeCut, Product }
 
@@ -106,10 +107,11 @@ fn print_plan(spec_file: cli.File, prices_file: cli.File, precision: Precision) 
     }
   }
 
-  today = plan_day(read_cuts(spec_file), read_prices(prices_file))
-  print_unpriced(spec_file, today.unpriced)
-  write_output(report.render(today, precision))
-  if today.unpriced.is_empty() { :done } else { :unpriced }
+  cuts = read_cuts(spec_file)
+  schedule = plan_each_cut(cuts, read_prices(prices_file))
+  print_unpriced(spec_file, schedule.unpriced)
+  write_output(report.render_plan(schedule, cuts, precision))
+  if schedule.unpriced.is_empty() { :done } else { :unpriced }
 }
 
 fn print_run(
@@ -129,23 +131,23 @@ fn print_run(
   }
 
   claim before write_output(_) {
-    any plan_run(_, _, _) returned day_run {
-      any print_unpriced(_, unpriced) returned _ { unpriced == day_run.unpriced }
+    any plan_run(_, _, _) returned run {
+      any print_unpriced(_, unpriced) returned _ { unpriced == run.schedule.unpriced }
     }
   }
 
   claim if succeeds {
     write_output returned _
-      and any plan_run(_, _, _) returned day_run { result == exit_after(day_run.batches) }
+      and any plan_run(_, _, _) returned run { result == exit_after(run.schedule.batches) }
   }
 
   cuts = read_cuts(spec_file)
   price_list = read_prices(prices_file)
   day_sheet = read_sheet(sheet_file, cuts)
-  day_run = plan_run(day_sheet, cuts, price_list)
-  print_unpriced(spec_file, day_run.unpriced)
-  write_output(report.render_run(day_run, day_sheet, cuts, precision))
-  exit_after(day_run.batches)
+  run = plan_run(day_sheet, cuts, price_list)
+  print_unpriced(spec_file, run.schedule.unpriced)
+  write_output(report.render_run(run, day_sheet, cuts, precision))
+  exit_after(run.schedule.batches)
 }
 
 // A missing price only counts here if it held up a carcass.

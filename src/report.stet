@@ -1,12 +1,12 @@
 // Lays out the plans as cutting instructions.
 import unicode
 import ./amounts { Money, Weight, rate_text }
-import ./batches { Batch, Run }
-import ./day { Day }
+import ./day_run { Run }
 import ./names { Name }
 import ./plan { Decision, Portion }
 import ./planner { Outcome }
 import ./readings { Precision, Reading, shows }
+import ./schedule { Batch, Schedule }
 import ./sheet { Limit, Lot, Sheet }
 import ./summary { Section, summarize }
 import ./totals { Totals }
@@ -23,10 +23,13 @@ type Row {
 
 fn Row.cells(self) -> List<Text> { [@label, @weight, @price, @value, @note] }
 
-pub fn render(day: Day, precision: Precision) -> Text { lay_out(rows_of(day, precision)) }
+pub fn render_plan(schedule: Schedule, cuts: [LargeCut], precision: Precision) -> Text {
+  lay_out(with_summary(cut_rows(schedule.batches, cuts, precision), schedule, precision))
+}
 
 pub fn render_run(run: Run, sheet: Sheet, cuts: [LargeCut], precision: Precision) -> Text {
-  lay_out(run_rows(run, sheet, cuts, precision) + limit_rows(run, sheet))
+  instructions = lot_rows(run.schedule.batches, sheet.lots, cuts, precision)
+  lay_out(with_summary(instructions, run.schedule, precision) + limit_rows(run, sheet))
 }
 
 fn lay_out(take rows: List<Row>) -> Text {
@@ -46,52 +49,24 @@ fn heading_row() -> Row {
   }
 }
 
-fn rows_of(day: Day, precision: Precision) -> List<Row> {
-  // The foot has the proved figures, and a total that leaves out a cut never passes for the whole.
-  claim if any each in day.results { each.outcome is :planned(_) } {
-    result is [.., waste, labor, total]
-      and shows(waste.weight, day.totals.waste_grams, precision)
-      and labor.value == cost_text(day.totals.labor)
-      and shows(total.weight, summarize(day.totals).total_grams, precision)
-      and total.value == summarize(day.totals).total_value.text()
-      and total.note.is_empty() == every each in day.results { each.outcome is :planned(_) }
-  }
-
+fn cut_rows(batches: [Batch], cuts: [LargeCut], precision: Precision) -> List<Row> {
   var rows: List<Row> = [heading_row()]
-  for each in day.results {
+  for batch in batches {
+    cut = cuts[batch.lot]
     rows.push(Row {})
-    add_outcome(edit rows, each.cut.piece.name, each.cut.weight, each.outcome, precision)
-  }
-
-  planned_count = day.results.count(each => each.outcome is :planned(_))
-  if planned_count > 0 {
-    add_summary(edit rows, day.totals, precision, is_complete: planned_count == day.results.size)
+    add_outcome(edit rows, cut.piece.name, cut.weight, batch.outcome, precision)
   }
 
   rows
 }
 
-fn run_rows(run: Run, sheet: Sheet, cuts: [LargeCut], precision: Precision) -> List<Row> {
-  claim if any batch in run.batches { batch.outcome is :planned(_) } {
-    result is [.., waste, labor, total]
-      and shows(waste.weight, run.totals.waste_grams, precision)
-      and labor.value == cost_text(run.totals.labor)
-      and shows(total.weight, summarize(run.totals).total_grams, precision)
-      and total.value == summarize(run.totals).total_value.text()
-      and total.note.is_empty() == every batch in run.batches { batch.outcome is :planned(_) }
-  }
-
+fn lot_rows(batches: [Batch], lots: [Lot], cuts: [LargeCut], precision: Precision) -> List<Row> {
   var rows: List<Row> = [heading_row()]
-  for batch in run.batches {
-    lot = sheet.lots[batch.lot]
+  for batch in batches {
+    lot = lots[batch.lot]
     rows.push(Row {})
     rows.push(batch_row(batch, lot, precision))
     add_outcome(edit rows, cuts[lot.cut].piece.name, lot.weight, batch.outcome, precision)
-  }
-
-  planned_count = run.batches.count(batch => batch.outcome is :planned(_))
-  if planned_count > 0 {
-    add_summary(edit rows, run.totals, precision, is_complete: planned_count == run.batches.size)
   }
 
   rows
@@ -179,6 +154,27 @@ fn margin_note(decision: Decision) -> Text {
 
   lead = if Money.flat(0.01).exceeds(margin.lead) { "less than 0.01" } else { margin.lead.text() }
   "{lead} over {margin.runner_up.text}"
+}
+
+// With nothing planned there's no summary, since its total could be mistaken for zero.
+fn with_summary(take rows: List<Row>, schedule: Schedule, precision: Precision) -> List<Row> {
+  // The foot has the proved figures, and a total that leaves out a cut never passes for the whole.
+  claim if any batch in schedule.batches { batch.outcome is :planned(_) } {
+    result is [.., waste, labor, total]
+      and shows(waste.weight, schedule.totals.waste_grams, precision)
+      and labor.value == cost_text(schedule.totals.labor)
+      and shows(total.weight, summarize(schedule.totals).total_grams, precision)
+      and total.value == summarize(schedule.totals).total_value.text()
+      and total.note.is_empty() == every batch in schedule.batches { batch.outcome is :planned(_) }
+  }
+
+  planned_count = schedule.batches.count(batch => batch.outcome is :planned(_))
+  if planned_count > 0 {
+    is_complete = planned_count == schedule.batches.size
+    add_summary(edit rows, schedule.totals, precision, is_complete)
+  }
+
+  rows
 }
 
 fn add_summary(edit rows: List<Row>, totals: Totals, precision: Precision, is_complete: Bool) {

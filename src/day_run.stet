@@ -2,43 +2,37 @@
 // batch at a time, and the work doesn't grow with the number of carcasses.
 import ./amounts { Count }
 import ./closing { Remaining, has_open_method, is_open_part, open_part }
-import ./missing_prices { names_each_missing_price, unpriced_products }
+import ./missing_prices { names_each_missing_price }
 import ./names { MethodKey }
 import ./plan { Decision, Portion, sells_at }
 import ./planner { Outcome, is_outcome_of, plan_cut }
 import ./prices { Prices }
+import ./schedule { Batch, Schedule, are_totals_of, use_listed_prices }
 import ./sheet { Limits, Lot, Sheet }
-import ./totals { Totals, discarded_grams, labor_cost, sold_grams }
-import ./tree { LargeCut, Piece, Product }
+import ./tree { LargeCut }
 
-pub data Run { batches: List<Batch>, remaining: Remaining, totals: Totals, unpriced: List<Product> }
-
-pub data Batch {
-  lot: Size,  // This is a position in the sheet's lots.
-  count: Count,
-  outcome: Outcome,  // This is for each one of the carcasses.
-  remaining_before: ProofOnly<Remaining>,
-}
+pub data Run { schedule: Schedule, remaining: Remaining }
 
 pub fn plan_run(sheet: Sheet, cuts: [LargeCut], prices: Prices) -> Run {
+  spec all_batches = result.schedule.batches
+
   // No more carcasses use a method than its limit allows, and what's left of the limit is true.
-  claim every key, limit in sheet.limits { carcasses_using(result.batches, key) <= limit.allowed }
-  claim is_left_after(result.remaining, sheet.limits, result.batches)
+  claim every key, limit in sheet.limits { carcasses_using(all_batches, key) <= limit.allowed }
+  claim is_left_after(result.remaining, sheet.limits, all_batches)
 
   // Every carcass is in one batch, in the sheet's order.
-  claim are_in_order(result.batches, sheet.lots.size)
-  claim every at, lot in sheet.lots { carcasses_of(result.batches, at) == lot.count }
+  claim are_in_order(all_batches, sheet.lots.size)
+  claim every at, lot in sheet.lots { carcasses_of(all_batches, at) == lot.count }
 
   // Each batch is planned from all that the earlier ones left open. By the first claim, none of its
   // methods can close before its last carcass.
-  claim are_planned_in_turn(result.batches, sheet, cuts, prices)
+  claim are_planned_in_turn(all_batches, sheet, cuts, prices)
 
-  claim are_totals_of(result.totals, result.batches, prices)
-  claim names_each_missing_price(result.unpriced, named_cuts(sheet, cuts), prices)
+  claim are_totals_of(result.schedule.totals, all_batches, prices)
+  claim names_each_missing_price(result.schedule.unpriced, named_cuts(sheet, cuts), prices)
 
   (batches, remaining) = plan_batches(sheet, cuts, prices)
-  totals = add_up(batches, prices)
-  Run { batches, remaining, totals, unpriced: unpriced_products(named_cuts(sheet, cuts), prices) }
+  Run { schedule: Schedule(batches, named_cuts(sheet, cuts), prices), remaining }
 }
 
 spec fn carcasses_of(batches: [Batch], lot: Int) -> Int {
@@ -86,15 +80,10 @@ spec fn are_planned_in_turn(
   prices: Prices,
 ) -> Bool {
   every i, batch in batches {
-    is_left_after(batch.remaining_before, sheet.limits, batches[..i])
-      and batch.lot < sheet.lots.size
-      and is_open_outcome(
-        batch.outcome,
-        sheet.lots[batch.lot],
-        cuts,
-        batch.remaining_before,
-        prices,
-      )
+    batch.lot < sheet.lots.size and any remaining: Remaining {
+      is_left_after(remaining, sheet.limits, batches[..i])
+        and is_open_outcome(batch.outcome, sheet.lots[batch.lot], cuts, remaining, prices)
+    }
   }
 }
 
@@ -116,18 +105,12 @@ spec fn is_open_outcome(
   }
 }
 
-spec fn sell_at(batches: [Batch], prices: Prices) -> Bool {
-  every batch in batches {
-    if batch.outcome is :planned(plan) { sells_at(plan, prices) }
-  }
-}
-
 fn plan_batches(sheet: Sheet, cuts: [LargeCut], prices: Prices) -> (List<Batch>, Remaining) {
   claim is_left_after(result.1, sheet.limits, result.0)
   claim every _, left in result.1 { left >= 0 }
   claim are_in_order(result.0, sheet.lots.size)
   claim every at, lot in sheet.lots { carcasses_of(result.0, at) == lot.count }
-  claim are_planned_in_turn(result.0, sheet, cuts, prices) and sell_at(result.0, prices)
+  claim are_planned_in_turn(result.0, sheet, cuts, prices) and use_listed_prices(result.0, prices)
 
   var remaining = Remaining(), batches = List<Batch>()
   for key, limit in sheet.limits { remaining[key] = limit.allowed }
@@ -140,10 +123,9 @@ fn plan_batches(sheet: Sheet, cuts: [LargeCut], prices: Prices) -> (List<Batch>,
     while waiting > 0 {
       invariant 0 <= waiting <= lot.count and carcasses_of(batches, at) == lot.count - waiting
 
-      spec before = remaining
       outcome = plan_carcass(lot, cuts, remaining, prices)
       count = draw_on_limits(edit remaining, methods_used(outcome), waiting)
-      batches.push(Batch { lot: at, count, outcome, remaining_before: proof_only(before) })
+      batches.push(Batch { lot: at, count, outcome })
       waiting -= count
     }
   }
@@ -222,37 +204,6 @@ fn draw_on_limits(edit remaining: Remaining, methods: Set<MethodKey>, waiting: C
   }
 
   count
-}
-
-// Says that `totals` has what every planned carcass yields and costs, at these prices.
-spec fn are_totals_of(totals: Totals, batches: [Batch], prices: Prices) -> Bool {
-  identical(totals.prices, prices)
-    and totals.waste_grams == over_carcasses(batches, plan => discarded_grams(plan))
-    and totals.labor.exact() == over_carcasses(batches, plan => labor_cost(plan))
-    and totals.all_grams() == over_carcasses(batches, plan => plan.weight.units)
-    and totals.net_value() == over_carcasses(batches, plan => plan.value.exact())
-    and every key: Text {
-      totals.pooled_grams(key) == over_carcasses(batches, plan => sold_grams(plan, key))
-    }
-}
-
-spec fn over_carcasses(batches: [Batch], amount: fn(Decision) -> Int) -> Int {
-  batches.sum(batch => if batch.outcome is :planned(plan) { batch.count * amount(plan) } else { 0 })
-}
-
-fn add_up(batches: [Batch], prices: Prices) -> Totals {
-  proved require sell_at(batches, prices)
-
-  claim are_totals_of(result, batches, prices)
-
-  var totals = Totals(prices)
-  for at, batch in batches {
-    invariant are_totals_of(totals, batches[..at], prices)
-
-    if batch.outcome is :planned(plan) { totals.add(plan, batch.count) }
-  }
-
-  totals
 }
 
 // These stay in the specification's order, so that a missing price is reported at its first line.

@@ -29,18 +29,18 @@ const spec_text = """
       lid: 50%
   """
 
-fn run_of(sheet_text: Str) -> Run {
+fn schedule_of(sheet_text: Str) -> Schedule {
   cuts = notation.parse(spec_text)
   plan_run(
     sheets.parse(sheet_text, cuts),
     cuts,
     price_list.parse("product,price\nsteak,9\nroast,5"),
-  )
+  ).schedule
 }
 
 // Gives each batch's lot, its count and its first method.
 fn batches_of(sheet_text: Str) -> List<Text> {
-  run_of(sheet_text).batches.map(batch => {
+  schedule_of(sheet_text).batches.map(batch => {
     how: Text = match batch.outcome {
       :planned(decision) => decision.method().method.text
       :unpriced => "unpriced"
@@ -71,7 +71,7 @@ test "an unpriced carcass uses no limit, and a later one is planned once that me
 }
 
 fn unpriced_of(sheet_text: Str) -> List<Text> {
-  run_of(sheet_text).unpriced.map(product => "{product.line} {product.name.text}")
+  schedule_of(sheet_text).unpriced.map(product => "{product.line} {product.name.text}")
 }
 
 test "missing prices are listed for the lots' cuts alone, in the specification's order" {
