@@ -1,6 +1,10 @@
 # cutplan
 
-Reads the alternative ways to divide a carcass, checks that their yields add up, and prints the most valuable cutting plan at the day's prices. It also plans [a day's run](#a-days-run) of many carcasses, with limits on methods. With `--tenths`, it shows the weights [as the floor's scales read](#weights-in-tenths).
+cutplan helps the planners at a meat plant decide how to cut a carcass. You describe the methods by which each large cut can be divided, with their yields and labor, and give it the day's prices. It checks that the yields add up, picks the most valuable method for every piece, and prints the cutting instructions. It can also plan [a day's run](#a-days-run) of many carcasses, and show the weights [as the floor's scales read](#weights-in-tenths).
+
+## Making a plan
+
+From this folder, build the program, check the example's [specification](#the-specification), and plan it at the example's [prices](#the-prices):
 
     stet build -o tmp/cutplan
     tmp/cutplan check examples/hindquarter.cuts
@@ -48,9 +52,11 @@ The last command prints:
     LABOR                                 -36.02
     TOTAL                 66.500          717.97
 
-A piece's value is after labor. A margin is the chosen method's lead over the runner-up, with the best made of the runner-up's own pieces.
+This says to bone the full loin, which earns 64.04 more than the best that could be made of it bone-in. That lead over the runner-up is the margin. A piece's value is after labor, and the summary at the foot adds up all the cuts.
 
 Money is added up exactly, and each figure is rounded to the cent only to be printed. So a column can differ from its total, and the difference grows with its rows. A thousand lots of one round from the example differ from their total by 3.00.
+
+The exit code says how the command went.
 
 | Exit code | Meaning |
 |-|-|
@@ -170,68 +176,30 @@ A batch's row and the summary start from the true weights, and not from the tent
 
 ## How sure is it?
 
-### Proved
+`stet prove --thorough` checks the proofs, and `stet test --thorough --scripts` runs the tests.
 
-The proofs cover working out the plan and its summary. That the printed table shows them faithfully, with the chosen method and each figure in its own row, is only tested. The proofs are about runs that finish, so they don't rule out running out of memory or stack.
+### What is proved
 
-Reading the specification:
-- If it's accepted, each line that isn't blank or a comment becomes one cut, method or share, in order. Each has the weight, labor or percentage that was read from its own line.
-- If it's refused, there's at least one problem to report.
-- Every method's shares total 100%.
+The proofs hold for every input, but only for a command that finishes, so they don't rule out running out of memory or stack. They are mostly about working out the plan, from what was read. Reading the files and printing the table are mostly only tested.
 
-Reading the price list:
-- If it's accepted, every price that was read for waste is blank or 0. So no waste name matches any other price, however either is spelled.
+**The files.** In an accepted specification, every method's shares total 100%, and each line that isn't taken for a blank or a comment becomes one cut, method or share. An accepted sheet likewise has one lot or limit for each such line. In an accepted price list, no name for waste matches a price other than 0.
 
-Names:
-- If two names match and one is a name for waste or for trimmings, so is the other. Which names match is only tested.
+**The plan.** A method's weights total exactly the weight of its piece, and each is less than a gram from its share. At those weights, no other combination of methods is worth more after labor than the chosen one. A tie goes to the method that's listed first, and a margin is the lead over the best of the others.
 
-Planning, for any tree of methods and any prices once they've been read:
-- A method's weights total exactly the weight of its piece, and each is less than a gram from its share.
-- Every method of every piece is valued, at the listed prices and with its own labor. One is chosen, and none is worth more.
-- No other combination of methods for a large cut is worth more, at those weights.
-- A margin is the lead over the best of the other methods. Of equals, the first is chosen, and the first of the rest is the runner-up.
+**Missing prices.** `plan` plans a large cut exactly when all the products of all its methods have prices. It writes one message for each name that lacks a price, and `run` does the same for the cuts that its lots name.
 
-Missing prices:
-- A large cut gets a plan exactly when all the products of all its methods have prices.
-- Once both files are accepted, `plan` writes one message for each name that lacks a price, under any cut, and none for any other name. If the plan is written out, the exit code is 3 exactly when there is such a name. If writing it fails, the code isn't 3.
+**The summary.** Each product and grade of trim is listed once, with the weight that the chosen methods yield and its value at the listed price. The sections, the waste, the labor and the total add up exactly before money is rounded, and the total has a note exactly when something was left unplanned.
 
-The summary, over all the planned cuts:
-- Each product and each grade of trim weighs what the chosen methods yield of it, and is worth that weight at its listed price.
-- Each is listed once, and PRODUCTS and TRIM POOLS are each the sum of what's listed under them.
-- WASTE is the chosen methods' waste, and LABOR is their labor.
-- TOTAL is the weight of the planned cuts, and the sum of their values. It has a note exactly when a cut was left out.
-- These sums are exact before money is rounded. Rounding gives the nearest cent, with half a cent going away from zero.
+**A day's run.** No more carcasses use a method than its limit allows, and each lot's batches add up to its count. The batches are in the sheet's order, and each gets the best plan from the methods that the earlier ones left open. A batch is left unplanned only if it has no open method, or an open method needs a missing price.
 
-A day's run:
-- An accepted sheet has as many lots and limits as it has lines that aren't blank or comments.
-- No more carcasses use a method than its limit allows, and they're counted correctly.
-- Each lot's batches add up to its count, and the batches are in the sheet's order.
-- Each batch is planned at its lot's weight, from just the methods that the earlier batches left open. All that's said under Planning holds for those methods.
-- A batch is left unplanned exactly when its cut has no open method, or an open method needs a missing price.
-- What's said of the summary holds for all the planned carcasses, each with its own labor.
-- Each name that lacks a price under the lots' cuts gets one message, whether its method is open or closed, and no other name does.
-- If the table is written out, the exit code is 3 exactly when a price held up a batch, and 4 exactly when none did and a batch had no method left. If writing it fails, the code is neither.
+**Tenths.** A weight that's worked out in tenths is less than 0.1 kg from the true one, and no tenth is lost or gained when it's shared among its parts.
 
-Weights in tenths:
-- A weight that's worked out in tenths is less than 0.1 kg from the true one.
-- When a weight's tenths are shared out among its parts, none is lost or gained.
-- What's said above of the missing-price messages and exit codes 3 and 4 holds with the option too.
+**Exit codes.** If the table is written, the exit code is 3 exactly when a missing price held something up, and 4 exactly when none did but a carcass had no method left. If writing the table fails, the code is neither.
 
-### Only tested
+### What is only tested
 
-- That a specification with no mistakes is accepted.
-- Splitting the specification into lines, telling which are comments, and nesting them by their indents.
-- Refusing a method whose cut or piece is commented out.
-- Reading a line's name and numbers, and telling products, trimmings and waste apart by their names.
-- Splitting the price list into rows and reading their names and numbers, so that a blank price is missing and not 0.
-- Matching names whatever their case and spacing, and so which pieces a limit covers, and that respelling a name changes no result.
-- The summary's order, and the spelling in each of its rows.
-- That a price list with no mistakes is accepted, and that one with a mistake ends the run with no plan.
-- Reading a sheet's names and numbers, finding the cut that a lot names, and which sheets are refused.
-- That a batch is never split without need, and the counts, weight and value in its row.
-- Which shares get the spare grams, and the spare tenths.
-- That weights are shown in tenths with `--tenths` and to the gram without it, and that the option changes nothing else that's printed.
-- The messages' wording, the line at which a missing price is reported, and the other exit codes.
-- Making the table from the plan and printing it, including the rounded money, the tenths and how much of each limit was used.
+Reading the text is only tested. That includes the nesting, the comments, the names and numbers on each line, which names match, and that a file with no mistakes is accepted.
 
-The tests draw specifications of up to three large cuts, with weights to the gram, names typed in several ways and some prices left out. They compare all that the command prints, apart from the padding of its columns, with a model that tries every combination of methods. They also check that a drawn specification reads back as it was written, and that a damaged one is either refused or keeps every line at its depth. They comment out each piece in turn, which has to be refused, and each whole cut and method, which has to be the same as deleting it. They try every short amount and margin in a comment. They respell each name in a day's three files, which has to leave the figures and the exit code as they were, and match every letter that has a capital against it, in English and in Turkish. They price a share under names that are waste or only look like it, and the price has to be either refused or counted. They draw sheets of up to four lots with limits, and compare all that `run` prints with a model that takes the carcasses one by one. Each drawn plan and run is printed again with `--tenths`, where only the weights may differ, by less than 0.1 kg, and every method and the summary have to add up as they're printed. Scripts run the built program on 50,000 cuts, on 50,000 prices for waste, on a method of 50,000 shares, on 1,000 levels of nesting and on up to 50,000 lots of a million, and with a full disk and a closed pipe.
+It is also only tested that the printed table shows the plan faithfully, with each figure in its own row and the summary in order. So are which shares get the spare grams and tenths, that a batch is never split without need, that `--tenths` changes nothing but the weights, the wording and line numbers of messages, and the other exit codes.
+
+The main tests draw random specifications, prices and sheets, and compare what's printed with a slow model that tries every combination of methods, one carcass at a time. Others damage a specification, comment out its parts or respell its names. Scripts run the built program on 50,000 cuts, on 1,000 levels of nesting, and with a full disk and a closed pipe.
